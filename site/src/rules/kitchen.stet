@@ -1,0 +1,35 @@
+// Everything that stays the same during a delivery.
+import ./ant { Ant }
+import ./cracker { Disc, Wall, is_clear_of }
+import ./geometry { Pose, pixel }
+
+// What a wall looks like. The rules treat them all alike.
+pub type Look =
+  | skirting
+  | board
+  | sponge
+  | chocolate
+  | butter
+  | cereal
+  | eggs
+  | sugar
+  | mug
+  | jam
+  | plate
+  | orange
+  | pan
+
+pub data Thing { look: Look, wall: Wall }
+
+pub data Kitchen { things: List<Thing>, start: Pose, nest: Disc, crew: List<Ant> }
+
+pub fn Kitchen.has_room_for(self, pose: Pose) -> Bool {
+  @things.all(thing => is_clear_of(pose, thing.wall))
+}
+
+// The cracker is home when its center is over the nest.
+pub fn Kitchen.is_home(self, pose: Pose) -> Bool {
+  (dx, dy) = (pose.x - @nest.x * pixel, pose.y - @nest.y * pixel)
+  radius: Int = @nest.radius * pixel
+  dx * dx + dy * dy <= radius * radius
+}

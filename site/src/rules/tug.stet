@@ -1,0 +1,58 @@
+// One tug by one ant. The cracker moves in steps of little more than a pixel, and stops short of
+// the first step that would touch a wall.
+import ./ant { Ant }
+import ./geometry { Pose, direction, turned, unit }
+import ./kitchen { Kitchen }
+
+// A whole tug slides the cracker 30 pixels.
+pub const steps_in_tug = 24
+pub const step_length = 80
+
+pub type Step = Int where 0 <= it <= steps_in_tug
+
+pub data Tug { ant: Ant, from: Pose, steps: Step }
+
+pub fn tug(kitchen: Kitchen, ant: Ant, from: Pose) -> Tug {
+  claim result.ant == ant and result.from == from
+  claim result.is_clear_in(kitchen)
+
+  // Nothing but a wall cuts a tug short.
+  claim if result.was_stopped() { not kitchen.has_room_for(result.pose_at(result.steps + 1)) }
+
+  var pulled = Tug { ant, from, steps: 0 }
+  while pulled.steps < steps_in_tug and kitchen.has_room_for(pulled.pose_at(pulled.steps + 1)) {
+    invariant pulled.ant == ant and pulled.from == from and pulled.is_clear_in(kitchen)
+
+    pulled.steps += 1
+  }
+
+  pulled
+}
+
+pub spec fn Tug.is_clear_in(self, kitchen: Kitchen) -> Bool {
+  every step in 1..=@steps { kitchen.has_room_for(@pose_at(step)) }
+}
+
+// The ant pulls in a straight line, the way that it faced when the tug began.
+pub fn Tug.pose_at(self, step: Step) -> Pose {
+  way = direction(@ant.heading(@from.angle))
+  Pose {
+    x: @from.x + way.x * step * step_length / unit,
+    y: @from.y + way.y * step * step_length / unit,
+    angle: turned(@from.angle, @ant.spin() * step),
+  }
+}
+
+pub fn Tug.end(self) -> Pose { @pose_at(@steps) }
+
+pub fn Tug.was_stopped(self) -> Bool { @steps < steps_in_tug }
+
+// The cracker can't hop over a wall between two steps, because a step is tiny beside the cracker.
+pub proof fn steps_are_small(pulled: Tug, step: Step) {
+  require step < steps_in_tug
+
+  spec (here, next) = (pulled.pose_at(step), pulled.pose_at(step + 1))
+  claim pulled.pose_at(0) == pulled.from
+  claim (next.x - here.x).abs() <= step_length and (next.y - here.y).abs() <= step_length
+  claim next.angle == turned(here.angle, pulled.ant.spin()) and pulled.ant.spin().abs() <= 5
+}
