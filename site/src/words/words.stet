@@ -1,0 +1,44 @@
+// The built-in list of words. It's put together from the text files here when the page is built.
+import ./forms { doubled, with_ending, with_ing, with_s }
+
+const nouns: Str = embed "nouns.txt"
+const verbs: Str = embed "verbs.txt"
+const doubling_verbs: Str = embed "doubling_verbs.txt"
+const adjectives: Str = embed "adjectives.txt"
+const others: Str = embed "others.txt"
+
+// Every word is in small letters, and they are in alphabetical order.
+pub const all: List<Text> = every_form()
+
+pub const longest = 12
+
+fn every_form() -> List<Text> {
+  var found = List<Text>()
+  for word in nouns.words() { found.append([word, with_s(word)]) }
+  for word in verbs.words() {
+    found.append([word, with_s(word), with_ending(word, "ed"), with_ing(word)])
+  }
+
+  for word in doubling_verbs.words() {
+    found.append([word, with_s(word), with_ending(doubled(word), "ed"), with_ing(doubled(word))])
+  }
+
+  for word in adjectives.words() {
+    found.append([word, with_ending(word, "er"), with_ending(word, "est")])
+  }
+
+  for word in others.words() { found.push(word) }
+
+  found.sort()
+  found.dedup()
+  found
+}
+
+pub fn is_listed(word: Str) -> Bool { first_from(word) is some(found) and found == word }
+
+// Whether some word on the list begins with these letters.
+pub fn can_begin(letters: Str) -> Bool {
+  first_from(letters) is some(found) and found.starts_with(letters)
+}
+
+fn first_from(letters: Str) -> read Text? { all.get(all.partition_point(word => word < letters)) }
