@@ -22,6 +22,10 @@ pub type Look =
 pub data Thing { look: Look, wall: Wall }
 
 pub data Kitchen { things: List<Thing>, start: Pose, nest: Disc, crew: List<Ant> }
+  // No two ants wear the same letter.
+  where crew.all(ant => crew.all(other => other == ant or other.letter != ant.letter))
+
+pub fn Kitchen.wearer(self, letter: u8) -> Ant? { @crew.first_where(ant => ant.letter == letter) }
 
 pub fn Kitchen.has_room_for(self, pose: Pose) -> Bool {
   @things.all(thing => is_clear_of(pose, thing.wall))

@@ -14,10 +14,7 @@ pub data Tug { ant: Ant, from: Pose, steps: Step }
 
 pub fn tug(kitchen: Kitchen, ant: Ant, from: Pose) -> Tug {
   claim result.ant == ant and result.from == from
-  claim result.is_clear_in(kitchen)
-
-  // Nothing but a wall cuts a tug short.
-  claim if result.was_stopped() { not kitchen.has_room_for(result.pose_at(result.steps + 1)) }
+  claim result.follows_rules(kitchen)
 
   var pulled = Tug { ant, from, steps: 0 }
   while pulled.steps < steps_in_tug and kitchen.has_room_for(pulled.pose_at(pulled.steps + 1)) {
@@ -29,7 +26,12 @@ pub fn tug(kitchen: Kitchen, ant: Ant, from: Pose) -> Tug {
   pulled
 }
 
-pub spec fn Tug.is_clear_in(self, kitchen: Kitchen) -> Bool {
+// The cracker touches no wall on the way, and nothing but a wall cuts the tug short.
+pub spec fn Tug.follows_rules(self, kitchen: Kitchen) -> Bool {
+  @is_clear_in(kitchen) and if @was_stopped() { not kitchen.has_room_for(@pose_at(@steps + 1)) }
+}
+
+spec fn Tug.is_clear_in(self, kitchen: Kitchen) -> Bool {
   every step in 1..=@steps { kitchen.has_room_for(@pose_at(step)) }
 }
 

@@ -1,0 +1,63 @@
+// What a row of letters does to the cracker.
+import ./ant { Ant }
+import ./geometry { Pose }
+import ./kitchen { Kitchen }
+import ./tug { Tug, tug }
+
+pub data Haul { letters: Text, from: Pose, tugs: List<Tug>, end: Pose }
+
+// The ants tug one after another, in the order of the letters. A letter that no ant wears does
+// nothing.
+pub fn haul(kitchen: Kitchen, from: Pose, letters: Str) -> Haul {
+  claim result.letters == letters and result.from == from
+  claim result.follows_rules(kitchen)
+
+  var tugs = List<Tug>(), pose = from
+  for at, letter in letters.bytes {
+    invariant tugs.map(it => it.ant) == letters.bytes[..at].filter_map(it => kitchen.wearer(it))
+    invariant is_unbroken(from, tugs, pose)
+    invariant every it in tugs { it.follows_rules(kitchen) }
+
+    ant = kitchen.wearer(letter) else continue
+    pulled = tug(kitchen, ant, pose)
+    pose = pulled.end()
+    tugs.push(pulled)
+  }
+
+  Haul { letters, from, tugs, end: pose }
+}
+
+pub spec fn Haul.follows_rules(self, kitchen: Kitchen) -> Bool {
+  @tugs.map(it => it.ant) == @letters.bytes.filter_map(it => kitchen.wearer(it))
+    and is_unbroken(@from, @tugs, @end)
+    and every it in @tugs { it.follows_rules(kitchen) }
+}
+
+// Each tug begins where the one before it left the cracker.
+spec fn is_unbroken(from: Pose, tugs: [Tug], end: Pose) -> Bool {
+  if tugs.is_empty() { return end == from }
+  tugs[0].from == from
+    and tugs[tugs.size - 1].end() == end
+    and every i in 1..tugs.size { tugs[i].from == tugs[i - 1].end() }
+}
+
+// An ant tugs exactly once for each time that its letter appears.
+pub proof fn one_tug_for_each_letter(kitchen: Kitchen, hauled: Haul, ant: Ant) {
+  require hauled.follows_rules(kitchen), kitchen.crew.has(ant)
+  claim hauled.tugs.count(it => it.ant == ant) == hauled.letters.bytes.count(it => it == ant.letter)
+
+  counts_agree(kitchen, hauled.letters.bytes, ant)
+  prove hauled.tugs.count(it => it.ant == ant)
+    == hauled.tugs.map(it => it.ant).count(it => it == ant)
+}
+
+proof fn counts_agree(kitchen: Kitchen, letters: [u8], ant: Ant) {
+  require kitchen.crew.has(ant)
+  claim letters.filter_map(it => kitchen.wearer(it)).count(it => it == ant)
+    == letters.count(it => it == ant.letter)
+
+  if letters.is_empty() { return }
+  last = letters[letters.size - 1]
+  prove (kitchen.wearer(last) == some(ant)) == (last == ant.letter)
+  counts_agree(kitchen, letters[..letters.size - 1], ant)
+}
