@@ -7,11 +7,14 @@ pub const half_length = 58
 pub const half_width = 34
 
 // Walls are measured in pixels.
-pub data Block { left: Int, top: Int, right: Int, bottom: Int }
-pub data Disc { x: Int, y: Int, radius: Size }
+pub type Pixels = Int where -2000 <= it <= 2000
+pub data Block { left: Pixels, top: Pixels, right: Pixels, bottom: Pixels }
+pub data Disc { x: Pixels, y: Pixels, radius: Pixels } where radius >= 0
 pub type Wall = block(Block) | disc(Disc)
 
 pub fn is_clear_of(pose: Pose, wall: Wall) -> Bool {
+  claim never panics
+
   match wall {
     :block(block) => is_clear_of_block(pose, block)
     :disc(disc) => is_clear_of_disc(pose, disc)

@@ -16,7 +16,7 @@ pub type Angle = Int where 0 <= it < full_turn
 pub type Ratio = Int where -unit <= it <= unit
 
 // Where the cracker's center is, and which way its front points.
-pub data Pose { x: Int, y: Int, angle: Angle }
+pub data Pose { x: i32, y: i32, angle: Angle }
 
 // An angle's cosine and sine, times `unit`. They are rounded toward zero, so a Direction is never
 // too long, which the proofs about walls depend on.
@@ -38,7 +38,7 @@ pub fn radians(angle: Int) -> F64 { F64(angle) * tau / F64(full_turn) }
 
 // The pose whose center is at this pixel.
 pub fn Pose.at(x: Int, y: Int, angle: Angle = 0) -> Pose {
-  Pose { x: x * pixel, y: y * pixel, angle }
+  Pose { x: i32(x * pixel), y: i32(y * pixel), angle }
 }
 
 expect direction(degrees(0)) == Direction { x: unit, y: 0 }

@@ -11,12 +11,17 @@ pub data Haul { letters: Text, from: Pose, tugs: List<Tug>, end: Pose }
 pub fn haul(kitchen: Kitchen, from: Pose, letters: Str) -> Haul {
   claim result.letters == letters and result.from == from
   claim result.follows_rules(kitchen)
+  claim if kitchen.has_room_for(from) { result.has_room_in(kitchen) }
 
   var tugs = List<Tug>(), pose = from
   for at, letter in letters.bytes {
     invariant tugs.map(it => it.ant) == letters.bytes[..at].filter_map(it => kitchen.wearer(it))
     invariant is_unbroken(from, tugs, pose)
     invariant every it in tugs { it.follows_rules(kitchen) }
+
+    invariant if kitchen.has_room_for(from) {
+      kitchen.has_room_for(pose) and every it in tugs { kitchen.has_room_for(it.from) }
+    }
 
     ant = kitchen.wearer(letter) else continue
     pulled = tug(kitchen, ant, pose)
@@ -31,6 +36,11 @@ pub spec fn Haul.follows_rules(self, kitchen: Kitchen) -> Bool {
   @tugs.map(it => it.ant) == @letters.bytes.filter_map(it => kitchen.wearer(it))
     and is_unbroken(@from, @tugs, @end)
     and every it in @tugs { it.follows_rules(kitchen) }
+}
+
+// The cracker also touches no wall where it rests, between the tugs and after them.
+pub spec fn Haul.has_room_in(self, kitchen: Kitchen) -> Bool {
+  kitchen.has_room_for(@end) and every it in @tugs { kitchen.has_room_for(it.from) }
 }
 
 // Each tug begins where the one before it left the cracker.

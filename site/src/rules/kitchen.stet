@@ -23,7 +23,9 @@ pub data Thing { look: Look, wall: Wall }
 
 pub data Kitchen { things: List<Thing>, start: Pose, nest: Disc, crew: List<Ant> }
   // No two ants wear the same letter.
-  where crew.all(ant => crew.all(other => other == ant or other.letter != ant.letter))
+  where crew.all(ant => crew.all(other => other == ant or other.letter != ant.letter)),
+    // The cracker doesn't start in a wall.
+    things.all(thing => is_clear_of(start, thing.wall))
 
 pub fn Kitchen.wearer(self, letter: u8) -> Ant? { @crew.first_where(ant => ant.letter == letter) }
 

@@ -39,8 +39,8 @@ spec fn Tug.is_clear_in(self, kitchen: Kitchen) -> Bool {
 pub fn Tug.pose_at(self, step: Step) -> Pose {
   way = direction(@ant.heading(@from.angle))
   Pose {
-    x: @from.x + way.x * step * step_length / unit,
-    y: @from.y + way.y * step * step_length / unit,
+    x: i32(@from.x + way.x * step * step_length / unit),
+    y: i32(@from.y + way.y * step * step_length / unit),
     angle: turned(@from.angle, @ant.spin() * step),
   }
 }
@@ -49,9 +49,13 @@ pub fn Tug.end(self) -> Pose { @pose_at(@steps) }
 
 pub fn Tug.was_stopped(self) -> Bool { @steps < steps_in_tug }
 
+// This is a million pixels, which is well outside any kitchen.
+const far = 1_000_000 * geometry.pixel
+
 // The cracker can't hop over a wall between two steps, because a step is tiny beside the cracker.
 pub proof fn steps_are_small(pulled: Tug, step: Step) {
   require step < steps_in_tug
+  require -far < pulled.from.x < far, -far < pulled.from.y < far
 
   spec (here, next) = (pulled.pose_at(step), pulled.pose_at(step + 1))
   claim pulled.pose_at(0) == pulled.from

@@ -1,0 +1,66 @@
+// The words that have been played in a kitchen, and where they took the cracker. The player's game
+// and the scouts' route are both Deliveries, and only this file can change one.
+import ../words/words
+import ./geometry { Pose }
+import ./haul { Haul, haul }
+import ./kitchen { Kitchen }
+
+pub type Refusal = not_listed | nobody_pulls | already_home
+
+pub type Delivery { pub readonly kitchen: Kitchen, pub readonly hauls: List<Haul> }
+  claim every it in @hauls { words.is_listed(it.letters) and it.follows_rules(@kitchen) }
+  claim every i in 0..@hauls.size {
+    @hauls[i].from == if i == 0 { @kitchen.start } else { @hauls[i - 1].end }
+  }
+  claim every it in @hauls { it.has_room_in(@kitchen) }
+
+pub fn Delivery.new(take kitchen: Kitchen) -> Delivery { Delivery { kitchen, hauls: [] } }
+
+// Where the cracker is after all the words.
+pub fn Delivery.pose(self) -> Pose {
+  claim @kitchen.has_room_for(result)
+
+  @hauls.last()?.end else @kitchen.start
+}
+
+// A word is always played to its end, so sliding over the nest on the way doesn't count.
+pub fn Delivery.is_home(self) -> Bool { @kitchen.is_home(@pose()) }
+
+pub fn Delivery.words(self) -> List<Text> { @hauls.map(it => it.letters) }
+
+pub fn Delivery.refusal_of(self, word: Str) -> Refusal? {
+  if @is_home() { return :already_home }
+  if not words.is_listed(word) { return :not_listed }
+  if word.bytes.all(letter => @kitchen.wearer(letter) is none) { return :nobody_pulls }
+  none
+}
+
+pub fn Delivery.play(edit self, word: Str) {
+  claim fails == (old @refusal_of(word) is not none)
+  claim if fails { identical(self, old self) } else { @words() == old @words() + [word] }
+  claim @kitchen == old @kitchen
+
+  if @refusal_of(word) is some(refusal) { fail refusal }
+  @hauls.push(haul(@kitchen, @pose(), word))
+}
+
+// Takes back the last word, if there is one.
+pub fn Delivery.undo(edit self) {
+  claim @hauls == old @hauls[..max(@hauls.size - 1, 0)] and @kitchen == old @kitchen
+
+  _ = @hauls.pop()
+}
+
+// Plays the words in order, and stops at the first that's refused.
+pub fn Delivery.of(kitchen: Kitchen, played: [Text]) -> Delivery {
+  claim result.kitchen == kitchen
+
+  var delivery = Delivery(kitchen)
+  for word in played {
+    invariant delivery.kitchen == kitchen
+
+    delivery.play(word) catch _ { break }
+  }
+
+  delivery
+}

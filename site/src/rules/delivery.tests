@@ -1,0 +1,35 @@
+import ./samples { hallway }
+
+test "words add up until the cracker is home" {
+  var delivery = Delivery(hallway())
+  delivery.play("tee")
+  expect delivery.pose() == Pose.at(160, 100) and not delivery.is_home()
+  delivery.play("the")
+  expect delivery.words() == ["tee", "the"] and delivery.is_home()
+  expect delivery.play("the") fails Refusal.already_home
+}
+
+test "sliding over the nest in the middle of a word isn't getting home" {
+  expect not Delivery.of(hallway(), ["tee", "teen"]).is_home()
+}
+
+test "a word is refused if it isn't listed, or if no ant would pull" {
+  var delivery = Delivery(hallway())
+  expect delivery.play("eee") fails Refusal.not_listed
+  expect delivery.play("") fails Refusal.not_listed
+  expect delivery.play("cat") fails Refusal.nobody_pulls
+  expect delivery.hauls.is_empty()
+}
+
+test "undo takes back one word, and does nothing at the start" {
+  var delivery = Delivery.of(hallway(), ["tee", "so"])
+  delivery.undo()
+  expect delivery.words() == ["tee"] and delivery.pose() == Pose.at(160, 100)
+  delivery.undo()
+  delivery.undo()
+  expect delivery.pose() == hallway().start
+}
+
+test "a list of words is played only as far as it's allowed" {
+  expect Delivery.of(hallway(), ["so", "eee", "tee"]).words() == ["so"]
+}
