@@ -3,7 +3,7 @@ import ./samples { hallway }
 test "words add up until the cracker is home" {
   var delivery = Delivery(hallway())
   delivery.play("tee")
-  expect delivery.pose() == Pose.at(160, 100) and not delivery.is_home()
+  expect delivery.pose() == Pose.at(180, 100) and not delivery.is_home()
   delivery.play("the")
   expect delivery.words() == ["tee", "the"] and delivery.is_home()
   expect delivery.play("the") fails Refusal.already_home
@@ -24,7 +24,7 @@ test "a word is refused if it isn't listed, or if no ant would pull" {
 test "undo takes back one word, and does nothing at the start" {
   var delivery = Delivery.of(hallway(), ["tee", "so"])
   delivery.undo()
-  expect delivery.words() == ["tee"] and delivery.pose() == Pose.at(160, 100)
+  expect delivery.words() == ["tee"] and delivery.pose() == Pose.at(180, 100)
   delivery.undo()
   delivery.undo()
   expect delivery.pose() == hallway().start

@@ -18,7 +18,7 @@ pub fn hallway() -> Kitchen {
       Thing { look: :board, wall: :block(Block { left: 300, top: -900, right: 301, bottom: 900 }) },
     ],
     start: Pose.at(100, 100),
-    nest: Disc { x: 200, y: 100, radius: 15 },
+    nest: Disc { x: 215, y: 100, radius: 15 },
     crew: [ahead, back, sideways, clockwise, counterclockwise],
   }
 }

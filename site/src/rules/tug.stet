@@ -1,12 +1,12 @@
-// One tug by one ant. The cracker moves in steps of little more than a pixel, and stops short of
+// One tug by one ant. The cracker moves in steps of two pixels, and stops short of
 // the first step that would touch a wall.
 import ./ant { Ant }
-import ./geometry { Pose, direction, turned, unit }
+import ./geometry { Pose, direction, pixel, turned, unit }
 import ./kitchen { Kitchen }
 
-// A whole tug slides the cracker 30 pixels.
-pub const steps_in_tug = 24
-pub const step_length = 80
+// A whole tug slides the cracker 40 pixels.
+pub const steps_in_tug = 20
+pub const step_length = 2 * pixel
 
 pub type Step = Int where 0 <= it <= steps_in_tug
 
@@ -50,7 +50,7 @@ pub fn Tug.end(self) -> Pose { @pose_at(@steps) }
 pub fn Tug.was_stopped(self) -> Bool { @steps < steps_in_tug }
 
 // This is a million pixels, which is well outside any kitchen.
-const far = 1_000_000 * geometry.pixel
+const far = 1_000_000 * pixel
 
 // The cracker can't hop over a wall between two steps, because a step is tiny beside the cracker.
 pub proof fn steps_are_small(pulled: Tug, step: Step) {
