@@ -1,0 +1,50 @@
+// Kitchens that are ready to play. The page can get one only from `scout`.
+import random
+import ../rules/delivery { Delivery }
+import ../rules/kitchen { Kitchen }
+import ../scouts/search
+import ./crew
+import ./plans
+
+pub const last_number = 9999
+pub type Number = Int where 1 <= it <= last_number
+
+const most_crews = 20
+
+// A clumsy crew makes a long, dull delivery. So the first crew has to manage in this many words,
+// and each one after it is allowed one more.
+const brisk_words = 11
+
+// A Puzzle can't exist without words that get its cracker home.
+pub type Puzzle {
+  pub readonly number: Number,
+  pub readonly name: Text,
+  pub readonly route: Delivery,
+}
+  claim @route.is_home()
+
+pub fn Puzzle.kitchen(self) -> read Kitchen { @route.kitchen }
+
+// How many words the scouts needed.
+pub fn Puzzle.par(self) -> Size { @route.hauls.size }
+
+// Deals one crew after another, until the scouts get the cracker home with one. A number always
+// gives the same kitchen.
+pub fn scout(number: Number) -> Puzzle? {
+  plan = plan_for(number)
+  var rng = random.new(number)
+  for attempt in 0..most_crews {
+    ants = crew.deal(edit rng, number > 2)
+    kitchen = Kitchen { things: plan.things, start: plan.start, nest: plan.nest, crew: ants }
+    route = search.finish(Delivery(kitchen), most_words: brisk_words + attempt) else continue
+    return Puzzle { number, name: plan.name, route }
+  }
+
+  none
+}
+
+// The plans come round again and again, and are mirrored every other time.
+pub fn plan_for(number: Number) -> plans.Plan {
+  plan = plans.all[(number - 1) % plans.all.size]
+  if (number - 1) / plans.all.size % 2 == 0 { plan } else { plan.mirrored() }
+}
