@@ -35,12 +35,12 @@ pub const all: List<Plan> = [
     disc(:orange, 75, 330, 56),
     disc(:mug, 400, 506, 80),
     disc(:jam, 620, 90, 76),
-    disc(:pan, 770, 470, 116),
+    disc(:pie, 770, 470, 116),
   ]),
   plan("There and Back", start(110, 130, 0), nest(100, 480), [
     block(:board, 14, 240, 600, 360),
     block(:sponge, 340, 14, 430, 150),
-    disc(:pan, 790, 300, 96),
+    disc(:pie, 790, 300, 96),
     block(:butter, 290, 450, 370, 586),
   ]),
   plan("The Sugar Slalom", start(100, 300, 90), nest(810, 300), [

@@ -17,7 +17,7 @@ pub type Look =
   | jam
   | plate
   | orange
-  | pan
+  | pie
 
 pub data Thing { look: Look, wall: Wall }
 
