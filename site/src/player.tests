@@ -1,0 +1,42 @@
+// What the page tests share. In kitchen 1 the cracker starts at (140, 250), facing right. S pulls
+// it ahead, I back, N to its left and C to its right. D and A pull left and right at its front
+// corners.
+import test_tabs { BrowserTab, TestColor, becomes_true, css, open_tab, wait }
+
+pub fn open_kitchen(address: Str = "/") -> BrowserTab {
+  tab = open_tab(address)
+  tab.set_frame_rate(10)
+  wait_for_scouts(tab)
+  tab
+}
+
+pub fn wait_for_scouts(tab: BrowserTab) {
+  expect becomes_true(5s, () => tab.count(css("#action")) == 1)
+}
+
+pub fn play(tab: BrowserTab, words: [Str]) {
+  for word in words {
+    tab.type("Your word", word)
+    tab.press_in("Your word", "enter")
+  }
+}
+
+pub fn played(tab: BrowserTab) -> List<Text> { tab.texts(css(".played li")) }
+
+// The color that a canvas has at a point of the kitchen.
+pub fn color_at(tab: BrowserTab, canvas: Str, x: F64, y: F64) -> TestColor {
+  scale = tab.bounding_box(css(canvas)).width / 900.0
+  tab.color_at(css(canvas), x * scale, y * scale)
+}
+
+// Whether the cracker is painted with its center here, lying level.
+pub fn shows_cracker_at(tab: BrowserTab, x: F64, y: F64) -> Bool {
+  [-1.0, 1.0].all(side => {
+    is_biscuit(color_at(tab, "#action", x + side * 30.0, y + side * 31.0))
+      and not is_biscuit(color_at(tab, "#action", x + side * 30.0, y + side * 37.0))
+      and is_biscuit(color_at(tab, "#action", x + side * 55.0, y + side * 19.0))
+      and not is_biscuit(color_at(tab, "#action", x + side * 61.0, y + side * 19.0))
+  })
+}
+
+fn is_biscuit(color: TestColor) -> Bool { color.a == 255 and color.r > 190 and 130 < color.g < 210 }
