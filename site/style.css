@@ -34,3 +34,88 @@ body { background: none }
 .counter canvas { grid-area: 1 / 1; width: 100% }
 
 .notice { display: grid; place-content: center; justify-items: center; gap: 16px; min-height: 60dvh }
+
+.table aside {
+  display: flex;
+  flex-direction: column;
+  gap: 14px;
+  align-self: stretch;
+  padding: 18px;
+  border: 1px solid var(--border);
+  border-radius: 12px;
+  background: light-dark(#fffdf7, #29211b);
+}
+
+.table aside :is(h2, h3, p) { margin: 0 }
+.table h2 { font-size: 1.25rem; font-weight: 800 }
+.table h3 { font-size: 0.875rem; color: var(--muted-foreground) }
+.table hgroup p { color: var(--muted-foreground) }
+
+.entry { display: grid; grid-template-columns: minmax(0, 1fr) auto; gap: 8px; max-width: none }
+.entry :is(input, button) { height: 48px; margin: 0 }
+.entry input { font: 800 1.25rem var(--font-heading); letter-spacing: 0.06em; text-transform: uppercase }
+.entry input::placeholder { font-weight: 400; letter-spacing: 0; text-transform: none }
+.entry.refused input { animation: shake 0.3s }
+.entry.refused #verdict { color: light-dark(#b3261e, #ff9d94); font-weight: 600 }
+
+/* Its height is fixed, so that the keys below stay put while someone types. */
+.forecast { grid-column: 1 / -1; display: grid; align-content: start; gap: 6px; min-height: 60px }
+
+.tiles { display: inline-flex; gap: 2px; font: 800 0.875rem var(--font-heading) }
+
+.tile {
+  position: relative;
+  display: grid;
+  place-items: center;
+  width: 1.6em;
+  height: 1.8em;
+  border-radius: 0.35em;
+  background: light-dark(#efe8d8, #3a3028);
+  color: light-dark(#6f6354, #b8ab99);
+  transition: translate 0.1s, scale 0.1s;
+}
+
+.tile.worn { color: white }
+.tile.pulling { translate: 0 -0.15em; scale: 1.2; z-index: 1 }
+
+.tile.stopped::after {
+  content: "×";
+  position: absolute;
+  inset: -0.4em -0.25em auto auto;
+  z-index: 1;
+  width: 1.15em;
+  border-radius: 50%;
+  background: white;
+  box-shadow: 0 0 0 1px #b3261e;
+  color: #b3261e;
+  font-size: 0.8em;
+  line-height: 1.15;
+  text-align: center;
+}
+
+/* The list takes whatever height the picture leaves it, and then scrolls. */
+.words { flex: 1; display: flex; flex-direction: column; gap: 2px }
+
+.played {
+  flex: 1 1 72px;
+  contain: size;
+  display: flex;
+  flex-wrap: wrap;
+  align-content: start;
+  gap: 8px 12px;
+  margin: 0 -6px;
+  padding: 6px;
+  overflow-y: auto;
+  list-style: none;
+}
+
+.played li { margin: 0 }
+.played .tiles { font-size: 0.75rem }
+
+.tools { display: flex; flex-wrap: wrap; gap: 8px }
+.tools > * { flex: auto }
+
+@keyframes shake {
+  25%, 75% { translate: -5px }
+  50% { translate: 5px }
+}

@@ -1,5 +1,5 @@
-import ./state/game { Game }
-import ./views/counter { Counter }
+import ./state/game
+import ./views/table { Table }
 
 view Page() {
   <div class="page">
@@ -14,27 +14,4 @@ view Page() {
       :ready(current) => <Table current={current} key={current.puzzle.number}/>
     }
   </div>
-}
-
-view Table(current: Game) {
-  var typed = ""
-
-  fn submit() {
-    game.play(@typed) catch _ { return }
-    @typed = ""
-  }
-
-  <main class="table">
-    <Counter kitchen={current.delivery.kitchen}/>
-    <aside>
-      <form on.submit={submit()}>
-        <input aria-label="Your word" autofocus value={edit @typed}/>
-      </form>
-      <ol class="played">
-        for i, word in current.delivery.words() key i { <li>{word}</li> }
-      </ol>
-      <button on.click={game.undo()}>"Undo"</button>
-      <button on.click={game.start_over()}>"Start over"</button>
-    </aside>
-  </main>
 }

@@ -21,7 +21,9 @@ pub fn play(tab: BrowserTab, words: [Str]) {
   }
 }
 
-pub fn played(tab: BrowserTab) -> List<Text> { tab.texts(css(".played li")) }
+pub fn played(tab: BrowserTab) -> List<Text> {
+  tab.texts(css(".played li")).map(it => it.replace(" ", "").lower_ascii())
+}
 
 // The color that a canvas has at a point of the kitchen.
 pub fn color_at(tab: BrowserTab, canvas: Str, x: F64, y: F64) -> TestColor {

@@ -3,6 +3,7 @@ import router
 import worker
 import ../kitchens/puzzle { Number, Puzzle, scout }
 import ../rules/delivery { Delivery, Refusal }
+import ./draft
 import ./playback
 
 pub data Game { puzzle: Puzzle, delivery: Delivery }
@@ -10,6 +11,7 @@ pub type Stage = scouting | impassable | ready(Game)
 
 pub live number: Number = number_in_address() else 1
 pub var stage = Stage.scouting
+pub live current: Game? = if @stage is :ready(game) { game } else { none }
 
 fn number_in_address() -> Number? { Number.of(try (try router.query("kitchen")).to_int()) }
 
@@ -17,6 +19,7 @@ task open_kitchen {
   restart on @number
 
   @stage = :scouting
+  draft.set("")
   wanted = @number
 
   // If the browser can't start a worker, the page waits for the scouts itself.

@@ -3,20 +3,27 @@
 import browser
 import ../picture/brush { canvas_height, canvas_width }
 import ../picture/load
+import ../picture/paths
 import ../picture/scenery
 import ../rules/kitchen { Kitchen }
+import ../state/draft
 import ../state/playback
 
 pub view Counter(kitchen: Kitchen) {
   var pen: CanvasRenderingContext2D? = none
 
   task paint_action {
-    restart on @pen, playback.frame
+    restart on @pen, playback.frame, playback.reel, draft.preview
 
     ready = @pen else return
     frame = playback.frame else return
+    reel = playback.reel else return
     brush.wipe(ready)
+    paths.paint_trail(ready, reel, frame)
     load.paint(ready, kitchen.crew, frame)
+    if draft.preview is some(preview) {
+      paths.paint_preview(ready, kitchen.crew, preview, draft.is_playable)
+    }
   }
 
   <div class="counter">

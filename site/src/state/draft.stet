@@ -1,0 +1,36 @@
+// The letters that are being typed, and what they would do.
+import ../rules/delivery { Delivery, Refusal }
+import ../rules/haul { Haul, haul }
+import ../words/words
+import ./game
+
+pub var typed = ""
+
+// Whether the player has tried to play these very letters, and been refused.
+pub var was_refused = false
+
+pub live letters: Text = @typed.trim().lower_ascii()
+
+pub live preview: Haul? =
+  game.current.map(it => haul(it.delivery.kitchen, it.delivery.pose(), @letters))
+
+pub live is_playable = game.current is some(it) and it.delivery.refusal_of(@letters) is none
+
+pub fn set(text: Str) {
+  @typed = text
+  @was_refused = false
+}
+
+pub fn add(letter: Str) {
+  if @typed.size < words.longest { set(@typed + letter) }
+}
+
+pub fn submit() {
+  if @letters.is_empty() { return }
+  game.play(@letters) catch _ {
+    @was_refused = true
+    return
+  }
+
+  set("")
+}

@@ -1,0 +1,59 @@
+// The field for a word, with a sentence on what it would do.
+import icons { Icon }
+import ../rules/delivery { Delivery }
+import ../rules/haul { Haul }
+import ../state/draft
+import ../words/words
+import ./tiles { Tiles }
+
+pub view Entry(delivery: Delivery) {
+  preview = draft.preview else return
+
+  <form class="entry" class.refused={draft.was_refused} on.submit={draft.submit()}>
+    <input
+      id="word"
+      aria-label="Your word"
+      aria-describedby="verdict"
+      placeholder="Type a word"
+      autofocus
+      autocomplete="off"
+      autocapitalize="none"
+      spellcheck="false"
+      maxlength={words.longest}
+      value={draft.typed}
+      on.input={draft.set(value)}
+      on.keydown.escape={draft.set("")}
+    />
+    <button class.primary={draft.is_playable}>"Pull" <Icon name={icons.corner_down_left}/></button>
+    <div class="forecast">
+      if not preview.letters.is_empty() { <Tiles kitchen={delivery.kitchen} hauled={preview}/> }
+      <p id="verdict" role="status">{verdict(delivery, preview, draft.was_refused)}</p>
+    </div>
+  </form>
+}
+
+fn verdict(delivery: Delivery, preview: Haul, was_refused: Bool) -> Text {
+  if preview.letters.is_empty() {
+    return "Each ant tugs once for every time its letter appears. An outline shows where the cracker would end up."
+  }
+
+  match delivery.refusal_of(preview.letters) {
+    none if delivery.kitchen.is_home(preview.end) => "That gets the cracker home!"
+    none => tally(preview)
+    some(:not_listed) if was_refused => "“{preview.letters}” isn't on the ants' list."
+    some(:not_listed) if words.can_begin(preview.letters) => "That isn't a word on the list yet."
+    some(:not_listed) => "No word on the list starts like that."
+    some(:nobody_pulls) => "No ant wears any of those letters."
+    some(:already_home) => "The cracker is home."
+  }
+}
+
+fn tally(preview: Haul) -> Text {
+  tugs = preview.tugs.size.with_noun("tug", "tugs")
+  stopped = preview.tugs.count(it => it.was_stopped())
+  if stopped == 0 {
+    "{tugs}. Press Enter to pull."
+  } else {
+    "{tugs}, with {stopped} stopped by a wall."
+  }
+}

@@ -1,0 +1,54 @@
+import test_tabs { BrowserTab, css, wait }
+import ../player { color_at, open_kitchen, play, played, shows_cracker_at }
+
+with test_tabs
+
+fn verdict_on(tab: BrowserTab, letters: Str) -> Text {
+  tab.type("Your word", letters)
+  tab.texts(css("#verdict")).join("")
+}
+
+test "the sentence under the field says what the letters would do" {
+  tab = open_kitchen()
+  expect verdict_on(tab, "so") == "1 tug. Press Enter to pull."
+  expect verdict_on(tab, "toss") == "2 tugs. Press Enter to pull."
+  expect verdict_on(tab, "tos") == "That isn't a word on the list yet."
+  expect verdict_on(tab, "sss") == "No word on the list starts like that."
+  expect verdict_on(tab, "té1") == "No word on the list starts like that."
+  expect verdict_on(tab, "the") == "No ant wears any of those letters."
+
+  // The saucer is about 194 pixels ahead of the cracker, so the fifth tug by S reaches it.
+  play(tab, ["toss"])
+  expect verdict_on(tab, "possess") == "4 tugs, with 2 stopped by a wall."
+  expect tab.texts(css(".forecast .worn")) == ["S", "S", "S", "S"]
+  expect tab.count(css(".forecast .stopped")) == 2
+}
+
+test "a word that isn't listed moves nothing, and stays to be corrected" {
+  tab = open_kitchen()
+  play(tab, ["sss"])
+  wait(1s)
+  expect tab.is_visible("“sss” isn't on the ants' list.") and tab.value("Your word") == "sss"
+  expect played(tab) == []
+  tab.press("escape")
+  expect tab.value("Your word") == "" and shows_cracker_at(tab, 140.0, 250.0)
+}
+
+test "capitals and stray spaces don't matter, and a second Enter does nothing" {
+  tab = open_kitchen()
+  play(tab, [" ToSS "])
+  tab.press("enter")
+  expect played(tab) == ["toss"] and tab.count(css(".refused")) == 0
+}
+
+test "the outline is where the word then takes the cracker" {
+  tab = open_kitchen()
+  tab.type("Your word", "stress")
+
+  // Its front edge is at 140 + 3 * 40 + 58.
+  edge = color_at(tab, "#action", 318.0, 270.0)
+  expect edge.g > edge.r + 50 and edge.a > 200 and color_at(tab, "#action", 322.0, 270.0).a == 0
+  tab.press("enter")
+  wait(2s)
+  expect shows_cracker_at(tab, 260.0, 250.0)
+}

@@ -1,0 +1,35 @@
+// The screen on which a kitchen is played: the picture, and the panel beside it.
+import icons { Icon }
+import ../state/game { Game }
+import ./counter { Counter }
+import ./entry { Entry }
+import ./history { History }
+
+pub view Table(current: Game) {
+  live word_count = current.delivery.hauls.size
+
+  <main class="table">
+    <Counter kitchen={current.delivery.kitchen}/>
+    <aside>
+      <hgroup>
+        <h2>{current.puzzle.name}</h2>
+        <p>
+          "Kitchen {current.puzzle.number}. The scouts got home in {current.puzzle.par()} words."
+        </p>
+      </hgroup>
+      <Entry delivery={current.delivery}/>
+      <section class="words">
+        <h3>
+          if @word_count == 0 { "No words yet" } else { {@word_count.with_noun("word", "words")} }
+        </h3>
+        <History delivery={current.delivery}/>
+      </section>
+      <div class="tools">
+        <button disabled={@word_count == 0} on.click={game.undo()}>
+          <Icon name={icons.undo_2}/>"Undo"
+        </button>
+        <button disabled={@word_count == 0} on.click={game.start_over()}>"Start over"</button>
+      </div>
+    </aside>
+  </main>
+}
