@@ -93,6 +93,25 @@ body { background: none }
   text-align: center;
 }
 
+.keys { display: grid; grid-template-columns: repeat(4, 1fr); gap: 6px }
+.keys:not(:has(:nth-child(7))) { grid-template-columns: repeat(3, 1fr) }
+
+.key {
+  display: grid;
+  grid-template-columns: auto auto;
+  place-content: center;
+  place-items: center;
+  gap: 3px 6px;
+  padding: 7px 0 4px;
+  border: 1px solid var(--border);
+  border-radius: 10px;
+  font: 800 0.9375rem var(--font-heading);
+}
+
+.key:hover { background: var(--muted) }
+.key .way { display: grid; font-size: 1.25rem }
+.key small { grid-column: 1 / -1; display: flex; align-items: center; gap: 3px; font: 0.75rem var(--font-sans) }
+
 /* The list takes whatever height the picture leaves it, and then scrolls. */
 .words { flex: 1; display: flex; flex-direction: column; gap: 2px }
 

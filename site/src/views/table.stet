@@ -4,6 +4,7 @@ import ../state/game { Game }
 import ./counter { Counter }
 import ./entry { Entry }
 import ./history { History }
+import ./keys { Keys }
 
 pub view Table(current: Game) {
   live word_count = current.delivery.hauls.size
@@ -18,6 +19,7 @@ pub view Table(current: Game) {
         </p>
       </hgroup>
       <Entry delivery={current.delivery}/>
+      <Keys crew={current.delivery.kitchen.crew}/>
       <section class="words">
         <h3>
           if @word_count == 0 { "No words yet" } else { {@word_count.with_noun("word", "words")} }

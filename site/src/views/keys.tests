@@ -1,0 +1,37 @@
+import test_tabs { css }
+import ../player { open_kitchen, play, played }
+
+with test_tabs
+
+test "each key says which way its ant would pull next" {
+  tab = open_kitchen()
+  for label in ["S pulls right", "I pulls left", "N pulls up", "C pulls down"] {
+    expect tab.is_visible(label)
+  }
+
+  expect tab.is_visible("D pulls up, turning 20° counterclockwise")
+  expect tab.attribute(css(".key:first-child .way"), "style") == "rotate: 0deg;"
+
+  // One A has been played and another is typed, which makes 40 degrees.
+  play(tab, ["at"])
+  tab.type("Your word", "a")
+  expect tab.is_visible("S pulls down and right")
+  expect tab.is_visible("A pulls down and left, turning 20° clockwise")
+  expect tab.attribute(css(".key:first-child .way"), "style") == "rotate: 40deg;"
+}
+
+test "a key types its letter" {
+  tab = open_kitchen()
+  tab.click("I pulls left")
+  tab.click("S pulls right")
+  tab.click("Pull")
+  expect played(tab) == ["is"]
+}
+
+test "typing goes to the field, wherever the focus was" {
+  tab = open_kitchen()
+  play(tab, ["so", "so"])
+  tab.click("Undo")
+  for letter in ["u", "s", "enter"] { tab.press(letter) }
+  expect played(tab) == ["so", "us"]
+}
