@@ -109,6 +109,7 @@ body { background: none }
 }
 
 .key:hover { background: var(--muted) }
+.key.blocked > span { opacity: 0.4 }
 .key .way { display: grid; font-size: 1.25rem }
 .key small { grid-column: 1 / -1; display: flex; align-items: center; gap: 3px; font: 0.75rem var(--font-sans) }
 

@@ -4,7 +4,7 @@ import math { tau }
 import ../rules/ant { Ant }
 import ../rules/cracker { half_length, half_width }
 import ../rules/film { Frame, Pull }
-import ../rules/geometry { radians }
+import ../rules/geometry { Pose, radians }
 import ../rules/tug { steps_in_tug }
 import ./brush { dot, line, oval, placed, posed, scatter, slab, with_shadow }
 
@@ -23,9 +23,8 @@ pub fn color_of(crew: [Ant], wearer: Ant) -> Literal {
 
 pub fn capital(letter: u8) -> Text { "{Char(letter)}".upper_ascii() }
 
-pub fn paint(pen: CanvasRenderingContext2D, crew: [Ant], frame: Frame) {
+pub fn paint_crew(pen: CanvasRenderingContext2D, crew: [Ant], frame: Frame) {
   posed(pen, frame.pose, () => {
-    paint_cracker(pen)
     for member in crew {
       pull = if frame.pull?.tug.ant == some(member) { frame.pull } else { none }
       paint_ant(pen, member, color_of(crew, member), radians(frame.pose.angle), pull)
@@ -33,7 +32,11 @@ pub fn paint(pen: CanvasRenderingContext2D, crew: [Ant], frame: Frame) {
   })
 }
 
-fn paint_cracker(pen: CanvasRenderingContext2D) {
+pub fn paint_cracker(pen: CanvasRenderingContext2D, pose: Pose) {
+  posed(pen, pose, () => paint_biscuit(pen))
+}
+
+fn paint_biscuit(pen: CanvasRenderingContext2D) {
   with_shadow(pen, 4.0, () => slab(pen, 0.0, 0.0, length, width, 4.0, "#cf9440"))
   slab(pen, 0.0, 0.0, length - 7.0, width - 7.0, 5.0, "#efc275")
   for i in 0..9 {

@@ -32,7 +32,7 @@ pub fn paint_trail(pen: CanvasRenderingContext2D, delivery: Delivery, frame: Fra
 }
 
 // An outline of the cracker where the letters would leave it. It's green if they can be played.
-pub fn paint_preview(pen: CanvasRenderingContext2D, crew: [Ant], hauled: Haul, is_playable: Bool) {
+pub fn paint_outline(pen: CanvasRenderingContext2D, hauled: Haul, is_playable: Bool) {
   if hauled.tugs.is_empty() { return }
   posed(pen, hauled.end, () => {
     trace_slab(pen, 0.0, 0.0, load.length, load.width, 4.0)
@@ -41,11 +41,12 @@ pub fn paint_preview(pen: CanvasRenderingContext2D, crew: [Ant], hauled: Haul, i
     if not is_playable { pen.set_line_dash([6.0, 6.0]) }
     outline(pen, 2.5, if is_playable { "#1b7a3d" } else { "#5a4a3c" })
   })
+}
 
+// An arrow for each tug, along the path of the cracker's center.
+pub fn paint_arrows(pen: CanvasRenderingContext2D, crew: [Ant], hauled: Haul) {
+  if hauled.tugs.is_empty() { return }
   for pulled in hauled.tugs { paint_arrow(pen, pulled, load.color_of(crew, pulled.ant)) }
-  for pulled in hauled.tugs {
-    if pulled.was_stopped() { paint_cross(pen, pulled.end()) }
-  }
 
   // The center is marked, since that's the part that has to reach the nest.
   (x, y) = point(hauled.end)
@@ -63,13 +64,6 @@ fn paint_arrow(pen: CanvasRenderingContext2D, pulled: Tug, color: Str) {
     line(pen, arrow, 6.5, "white")
     line(pen, arrow, 3.5, color)
   })
-}
-
-fn paint_cross(pen: CanvasRenderingContext2D, pose: Pose) {
-  (x, y) = point(pose)
-  cross = [(x - 9.0, y - 9.0), (x + 9.0, y + 9.0), (x, y), (x - 9.0, y + 9.0), (x + 9.0, y - 9.0)]
-  line(pen, cross, 6.5, "white")
-  line(pen, cross, 3.5, "#b3261e")
 }
 
 fn point(pose: Pose) -> (F64, F64) { (center_of(pose).x, center_of(pose).y) }

@@ -84,7 +84,7 @@ fn paint_block(pen: CanvasRenderingContext2D, look: Look, block: Block) {
     :cereal => blocks.cereal(pen, long, short)
     :eggs => blocks.eggs(pen, long, short)
     :sugar => blocks.sugar(pen, long, short)
-    else => slab(pen, 0.0, 0.0, long, short, 0.0, "#7a5233")
+    else => slab(pen, 0.0, 0.0, long, short, 5.0, "#7a5233")
   })
 }
 

@@ -1,9 +1,8 @@
 // The picture. It's two canvases, so that the scenery isn't painted again each time the cracker
 // moves.
 import browser
+import ../picture/action
 import ../picture/brush { canvas_height, canvas_width }
-import ../picture/load
-import ../picture/paths
 import ../picture/scenery
 import ../rules/kitchen { Kitchen }
 import ../state/draft
@@ -15,14 +14,9 @@ pub view Counter(kitchen: Kitchen) {
   task paint_action {
     restart on @pen, playback.frame, playback.reel, draft.preview
 
-    ready = @pen else return
-    frame = playback.frame else return
-    reel = playback.reel else return
-    brush.wipe(ready)
-    paths.paint_trail(ready, reel, frame)
-    load.paint(ready, kitchen.crew, frame)
-    if draft.preview is some(preview) {
-      paths.paint_preview(ready, kitchen.crew, preview, draft.is_playable)
+    if (@pen, playback.reel, playback.frame, draft.preview)
+        is (some(ready), some(reel), some(frame), some(preview)) {
+      action.paint(ready, action.Scene { reel, frame, preview, is_playable: draft.is_playable })
     }
   }
 

@@ -2,49 +2,57 @@
 import icons { Icon }
 import ../picture/load { capital, color_of }
 import ../rules/ant { Ant }
-import ../rules/geometry { Angle, full_turn }
-import ../rules/tug { steps_in_tug }
+import ../rules/geometry { full_turn }
+import ../rules/kitchen { Kitchen }
+import ../rules/tug { Tug, steps_in_tug, tug }
 import ../state/draft
 
 const compass: List<Text> = [
   "right", "down and right", "down", "down and left", "left", "up and left", "up", "up and right",
 ]
 
-pub view Keys(crew: [Ant]) {
+pub view Keys(kitchen: Kitchen) {
   // The ants turn with the cracker, so this allows for the letters that have been typed.
-  live angle = draft.preview?.end.angle else 0
+  live from = draft.preview?.end else kitchen.start
 
   <div class="keys" role="group" aria-label="The ants">
-    for member in crew key member.letter {
-      <button
-        type="button"
-        class="plain key"
-        aria-label={describe(member, @angle)}
-        title={describe(member, @angle)}
-        on.click={draft.add("{Char(member.letter)}")}
-      >
-        <span class="tile worn" style.background-color={color_of(crew, member)}>
-          {capital(member.letter)}
-        </span>
-        <span class="way" style.rotate="{in_degrees(member.heading(@angle))}deg">
-          <Icon name={icons.arrow_right}/>
-        </span>
-        <small>
-          if member.spin() == 0 {
-            "straight"
-          } else {
-            <Icon name={if member.spin() > 0 { icons.rotate_cw } else { icons.rotate_ccw }}/>
-            "{turn_of(member)}°"
-          }
-        </small>
-      </button>
+    for member in kitchen.crew key member.letter {
+      <Key next={tug(kitchen, member, @from)} color={color_of(kitchen.crew, member)}/>
     }
   </div>
 }
 
-fn describe(member: Ant, cracker_angle: Angle) -> Text {
+view Key(next: Tug, color: Literal) {
+  <button
+    type="button"
+    class="plain key"
+    class.blocked={next.steps == 0}
+    aria-label={describe(next)}
+    title={describe(next)}
+    on.click={draft.add("{Char(next.ant.letter)}")}
+  >
+    <span class="tile worn" style.background-color={color}>{capital(next.ant.letter)}</span>
+    <span class="way" style.rotate="{in_degrees(next.ant.heading(next.from.angle))}deg">
+      <Icon name={icons.arrow_right}/>
+    </span>
+    <small>
+      if next.steps == 0 {
+        "blocked"
+      } else if next.ant.spin() == 0 {
+        "straight"
+      } else {
+        <Icon name={if next.ant.spin() > 0 { icons.rotate_cw } else { icons.rotate_ccw }}/>
+        "{turn_of(next.ant)}°"
+      }
+    </small>
+  </button>
+}
+
+fn describe(next: Tug) -> Text {
+  (member, cracker_angle) = (next.ant, next.from.angle)
   way = compass[(member.heading(cracker_angle) * 8 + full_turn / 2) / full_turn % 8]
   pull = "{capital(member.letter)} pulls {way}"
+  if next.steps == 0 { return "{pull}, but a wall blocks it" }
   if member.spin() == 0 { return pull }
   "{pull}, turning {turn_of(member)}° {if member.spin() > 0 { "clockwise" } else { "counterclockwise" }}"
 }

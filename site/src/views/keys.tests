@@ -20,6 +20,14 @@ test "each key says which way its ant would pull next" {
   expect tab.attribute(css(".key:first-child .way"), "style") == "rotate: 40deg;"
 }
 
+test "a key says when its ant is up against a wall" {
+  tab = open_kitchen()
+  play(tab, ["possess"])
+  expect tab.count(css(".key.blocked")) == 0
+  play(tab, ["so"])
+  expect tab.is_visible("S pulls right, but a wall blocks it") and tab.is_visible("I pulls left")
+}
+
 test "a key types its letter" {
   tab = open_kitchen()
   tab.click("I pulls left")

@@ -19,7 +19,7 @@ pub view Table(current: Game) {
         </p>
       </hgroup>
       <Entry delivery={current.delivery}/>
-      <Keys crew={current.delivery.kitchen.crew}/>
+      <Keys kitchen={current.delivery.kitchen}/>
       <section class="words">
         <h3>
           if @word_count == 0 { "No words yet" } else { {@word_count.with_noun("word", "words")} }
