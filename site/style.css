@@ -30,8 +30,36 @@ body { background: none }
   gap: 20px;
 }
 
-.counter { display: grid; overflow: hidden; border-radius: 12px }
+.counter { position: relative; container-type: inline-size; display: grid; overflow: hidden; border-radius: 12px }
 .counter canvas { grid-area: 1 / 1; width: 100% }
+
+.caption {
+  position: absolute;
+  inset: auto auto 4% 50%;
+  translate: -50%;
+  display: flex;
+  padding: 1cqw;
+  border-radius: 1.6cqw;
+  background: light-dark(#fffdf7ee, #29211bee);
+  box-shadow: 0 2px 10px #0004;
+}
+
+.caption.above { inset: 4% auto auto 50% }
+.caption .tiles { gap: 0.15em; font-size: 2.6cqw }
+
+.cheer { position: absolute }
+
+.cheer i {
+  position: absolute;
+  width: 1.6cqw;
+  height: 0.9cqw;
+  border-radius: 0.3cqw;
+  background: currentColor;
+  opacity: 0;
+  animation: burst 1.3s cubic-bezier(0.1, 0.8, 0.4, 1);
+}
+
+.cheer i:nth-child(3n) { --reach: 14cqw }
 
 .notice { display: grid; place-content: center; justify-items: center; gap: 16px; min-height: 60dvh }
 
@@ -132,8 +160,21 @@ body { background: none }
 .played li { margin: 0 }
 .played .tiles { font-size: 0.75rem }
 
+.finish { display: grid; gap: 12px }
+.finish strong { font: 800 1.5rem var(--font-heading) }
+.finish .button { height: 44px }
+.finish .segmented { display: flex; width: auto }
+.finish .segmented button { flex: 1 }
+.transport { display: flex; align-items: center; gap: 10px }
+.transport input { flex: 1; min-width: 0 }
+
 .tools { display: flex; flex-wrap: wrap; gap: 8px }
 .tools > * { flex: auto }
+
+@keyframes burst {
+  0%, 75% { opacity: 1 }
+  100% { opacity: 0; transform: translateX(var(--reach, 22cqw)) rotate(400deg) }
+}
 
 @keyframes shake {
   25%, 75% { translate: -5px }

@@ -4,7 +4,7 @@ import ./views/table { Table }
 
 // A letter goes to the word's field, even if a click has taken the focus somewhere else.
 fn type_anywhere(key: KeyEvent) {
-  if key.in_text_field or key.ctrl or key.meta or key.alt { return }
+  if key.in_text_field or key.ctrl or key.meta or key.alt or game.has_arrived { return }
   if key.key.size != 1 or key.key[0] is not 'a'..='z' | 'A'..='Z' { return }
   key.prevent_default()
   draft.add(key.key)

@@ -6,11 +6,11 @@ with test_tabs
 test "the walls are painted where the rules have them" {
   tab = open_kitchen()
 
-  // The sponge's left side is at 395, and the bottom of the saucer is at 256.
+  // The sponge's left side is at 395, and the bottom of the saucer is at 250.
   expect color_at(tab, "#scenery", 398.0, 450.0).b < 100
     and color_at(tab, "#scenery", 391.0, 440.0).b > 170
-  expect color_at(tab, "#scenery", 450.0, 253.0).r < 120
-    and color_at(tab, "#scenery", 450.0, 264.0).r > 170
+  expect color_at(tab, "#scenery", 450.0, 247.0).r < 120
+    and color_at(tab, "#scenery", 450.0, 258.0).r > 170
 }
 
 test "a word moves the cracker, one tug after another" {

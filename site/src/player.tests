@@ -14,7 +14,7 @@ pub fn wait_for_scouts(tab: BrowserTab) {
   expect becomes_true(5s, () => tab.count(css("#action")) == 1)
 }
 
-pub fn play(tab: BrowserTab, words: [Str]) {
+pub fn play(tab: BrowserTab, words: [Text]) {
   for word in words {
     tab.type("Your word", word)
     tab.press_in("Your word", "enter")
@@ -42,3 +42,13 @@ pub fn shows_cracker_at(tab: BrowserTab, x: F64, y: F64) -> Bool {
 }
 
 fn is_biscuit(color: TestColor) -> Bool { color.a == 255 and color.r > 190 and 130 < color.g < 210 }
+
+// Worked out by hand for kitchen 1. A C lines the cracker up with the gap, fifteen tugs by S take
+// it across, and one more C leaves it at (740, 330), which is 22 pixels from the middle of the
+// nest.
+pub const way_home: List<Text> = ["chess", "possess", "possess", "stress", "chess"]
+
+pub fn get_home(tab: BrowserTab) {
+  play(tab, way_home)
+  expect becomes_true(10s, () => tab.is_visible("Next kitchen"))
+}

@@ -12,9 +12,9 @@ pub data Plan { name: Text, things: List<Thing>, start: Pose, nest: Disc }
 // They run from the easiest to the hardest.
 pub const all: List<Plan> = [
   plan("The First Crumb", start(140, 250, 0), nest(750, 350), [
-    block(:cereal, 370, 14, 530, 140),
-    disc(:mug, 450, 198, 58),
-    block(:sponge, 395, 356, 505, 586),
+    block(:cereal, 370, 14, 530, 134),
+    disc(:mug, 450, 192, 58),
+    block(:sponge, 395, 350, 505, 586),
     disc(:orange, 110, 495, 56),
     disc(:jam, 800, 100, 60),
   ]),

@@ -6,12 +6,20 @@ import ../rules/delivery { Delivery, Refusal }
 import ./draft
 import ./playback
 
+const cheering_time = 1.8s
+
 pub data Game { puzzle: Puzzle, delivery: Delivery }
 pub type Stage = scouting | impassable | ready(Game)
+pub type Replayed = player | scouts
 
 pub live number: Number = number_in_address() else 1
 pub var stage = Stage.scouting
 pub live current: Game? = if @stage is :ready(game) { game } else { none }
+
+// The cracker has been seen to reach the nest, and so the page offers the replay.
+pub var has_arrived = false
+pub var replayed = Replayed.player
+pub live is_cheering = @has_arrived and celebrate.running
 
 fn number_in_address() -> Number? { Number.of(try (try router.query("kitchen")).to_int()) }
 
@@ -19,6 +27,7 @@ task open_kitchen {
   restart on @number
 
   @stage = :scouting
+  leave_replay()
   draft.set("")
   wanted = @number
 
@@ -41,8 +50,49 @@ pub fn undo() { change(it => it.undo()) }
 pub fn start_over() { change(it => it = Delivery(it.kitchen)) }
 
 fn change<E>(make_change: fn(edit Delivery) fails E) fails E {
-  if edit @stage is :ready(game) {
-    make_change(edit game.delivery)
-    playback.follow(game.delivery)
-  }
+  if edit @stage is :ready(game) { make_change(edit game.delivery) }
+
+  delivery = @current?.delivery else return
+  if @has_arrived { playback.cut_to_end(delivery) } else { playback.follow(delivery) }
+  leave_replay()
+  if delivery.is_home() { celebrate() }
+}
+
+// Waits for the picture to catch up, lets the ants cheer, and then replays the whole delivery.
+action celebrate() {
+  restart if running
+
+  await until playback.is_at_end
+  @has_arrived = true
+  draft.set("")
+  await sleep(cheering_time)
+  roll_film()
+}
+
+// Each of the replay's controls ends the cheering, so that it doesn't take the replay over later.
+pub fn replay(whose: Replayed) {
+  celebrate.stop()
+  @replayed = whose
+  roll_film()
+}
+
+pub fn toggle_pause() {
+  celebrate.stop()
+  playback.toggle_pause()
+}
+
+pub fn seek(frame: Int) {
+  celebrate.stop()
+  playback.seek(frame)
+}
+
+fn roll_film() {
+  game = @current else return
+  playback.replay(if @replayed == :player { game.delivery } else { game.puzzle.route })
+}
+
+fn leave_replay() {
+  celebrate.stop()
+  @has_arrived = false
+  @replayed = :player
 }

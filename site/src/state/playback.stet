@@ -7,6 +7,7 @@ const frames_a_second = 60.0
 
 pub var reel: Delivery? = none
 var playhead = 0.0
+pub var is_paused = false
 
 pub live length: Int = @reel.map(it => film.length(it)) else 0
 pub live position: Size = @playhead.to_int_clamped(0, @length)
@@ -14,7 +15,7 @@ pub live frame: Frame? = @reel.map(it => film.frame(it, @position))
 pub live is_at_end = @position == @length
 
 task roll {
-  run while not @is_at_end
+  run while not (@is_at_end or @is_paused)
 
   var last_time = await Window.next_frame()
   loop {
@@ -31,9 +32,28 @@ task roll {
 pub fn follow(delivery: Delivery) {
   @reel = delivery
   @playhead = min(@playhead, F64(@length))
+  @is_paused = false
 }
 
 pub fn cut_to_end(delivery: Delivery) {
   @reel = delivery
   @playhead = F64(@length)
+  @is_paused = false
+}
+
+pub fn replay(delivery: Delivery) {
+  @reel = delivery
+  @playhead = 0.0
+  @is_paused = false
+}
+
+// At the end of the film, this starts it again.
+pub fn toggle_pause() {
+  @is_paused = not (@is_paused or @is_at_end)
+  if @is_at_end { @playhead = 0.0 }
+}
+
+pub fn seek(number: Int) {
+  @playhead = F64(number)
+  @is_paused = true
 }

@@ -1,12 +1,16 @@
 // The picture. It's two canvases, so that the scenery isn't painted again each time the cracker
 // moves.
 import browser
+import ../kitchens/plans
 import ../picture/action
 import ../picture/brush { canvas_height, canvas_width }
 import ../picture/scenery
+import ../rules/cracker { Disc }
 import ../rules/kitchen { Kitchen }
 import ../state/draft
+import ../state/game
 import ../state/playback
+import ./tiles { Tiles }
 
 pub view Counter(kitchen: Kitchen) {
   var pen: CanvasRenderingContext2D? = none
@@ -36,6 +40,40 @@ pub view Counter(kitchen: Kitchen) {
       aria-label="The kitchen"
       on.mount={@pen = element.get_context("2d")}
     ></canvas>
+    <Caption/>
+    if game.is_cheering { <Cheer nest={kitchen.nest}/> }
+  </div>
+}
+
+// The word that's being pulled, in whichever half of the picture the cracker isn't.
+view Caption() {
+  reel = playback.reel else return
+  pull = playback.frame?.pull else return
+  hauled = reel.hauls.get(pull.word) else return
+
+  <div
+    class="caption"
+    class.above={brush.center_of(hauled.from).y > F64(plans.height / 2)}
+    aria-hidden="true"
+  >
+    <Tiles kitchen={reel.kitchen} hauled={hauled} pulling={some(pull.index)}/>
+  </div>
+}
+
+// A burst of confetti from the nest.
+view Cheer(nest: Disc) {
+  <div
+    class="cheer"
+    style.left="{100 * nest.x / plans.width}%"
+    style.top="{100 * nest.y / plans.height}%"
+  >
+    for i in 0..36 {
+      <i
+        style.rotate="{i * 50}deg"
+        style.animation-delay="{i * 12}ms"
+        style.color="hsl({i * 67} 80% 55%)"
+      ></i>
+    }
   </div>
 }
 

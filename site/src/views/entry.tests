@@ -17,7 +17,7 @@ test "the sentence under the field says what the letters would do" {
   expect verdict_on(tab, "té1") == "No word on the list starts like that."
   expect verdict_on(tab, "the") == "No ant wears any of those letters."
 
-  // The saucer is about 194 pixels ahead of the cracker, so the fifth tug by S reaches it.
+  // The saucer is about 199 pixels ahead of the cracker, so the fifth tug by S reaches it.
   play(tab, ["toss"])
   expect verdict_on(tab, "possess") == "4 tugs, with 2 stopped by a wall."
   expect tab.texts(css(".forecast .worn")) == ["S", "S", "S", "S"]

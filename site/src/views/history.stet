@@ -1,15 +1,25 @@
 // The words of the delivery that's on the screen.
-import ../rules/delivery { Delivery }
+import ../state/game
 import ../state/playback
 import ./tiles { Tiles }
 
-pub view History(delivery: Delivery) {
+pub view History() {
   live pull = playback.frame?.pull
 
-  <ol class="played" aria-label="Words" follow={delivery.hauls.size}>
-    for i, hauled in delivery.hauls key i {
-      pulling = if @pull is some(it) and it.word == i { some(it.index) } else { none }
-      <li><Tiles kitchen={delivery.kitchen} hauled={hauled} pulling={pulling}/></li>
-    }
-  </ol>
+  reel = playback.reel else return
+
+  <section class="words">
+    <h3>{heading(reel.hauls.size, game.replayed)}</h3>
+    <ol class="played" follow={reel.hauls.size}>
+      for i, hauled in reel.hauls key i {
+        pulling = if @pull is some(it) and it.word == i { some(it.index) } else { none }
+        <li><Tiles kitchen={reel.kitchen} hauled={hauled} pulling={pulling}/></li>
+      }
+    </ol>
+  </section>
+}
+
+fn heading(count: Size, whose: game.Replayed) -> Text {
+  if whose == :scouts { return "The scouts' {count} words" }
+  if count == 0 { "No words yet" } else { count.with_noun("word", "words") }
 }

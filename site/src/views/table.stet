@@ -3,6 +3,7 @@ import icons { Icon }
 import ../state/game { Game }
 import ./counter { Counter }
 import ./entry { Entry }
+import ./finish { Finish }
 import ./history { History }
 import ./keys { Keys }
 
@@ -18,14 +19,13 @@ pub view Table(current: Game) {
           "Kitchen {current.puzzle.number}. The scouts got home in {current.puzzle.par()} words."
         </p>
       </hgroup>
-      <Entry delivery={current.delivery}/>
-      <Keys kitchen={current.delivery.kitchen}/>
-      <section class="words">
-        <h3>
-          if @word_count == 0 { "No words yet" } else { {@word_count.with_noun("word", "words")} }
-        </h3>
-        <History delivery={current.delivery}/>
-      </section>
+      if game.has_arrived {
+        <Finish current={current}/>
+      } else {
+        <Entry delivery={current.delivery}/>
+        <Keys kitchen={current.delivery.kitchen}/>
+      }
+      <History/>
       <div class="tools">
         <button disabled={@word_count == 0} on.click={game.undo()}>
           <Icon name={icons.undo_2}/>"Undo"

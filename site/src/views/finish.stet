@@ -1,0 +1,55 @@
+// What the panel shows once the cracker is home: the result, and the controls of the replay.
+import icons { Icon }
+import ../kitchens/puzzle { last_number }
+import ../state/game { Game }
+import ../state/playback
+
+pub view Finish(current: Game) {
+  live is_rolling = not (playback.is_paused or playback.is_at_end)
+
+  <section class="finish">
+    <div role="status">
+      <strong>"Home in {current.delivery.hauls.size.with_noun("word", "words")}!"</strong>
+      <p>{comparison(current.delivery.hauls.size, current.puzzle.par())}</p>
+    </div>
+    if current.puzzle.number < last_number {
+      <a class="button primary" autofocus href="?kitchen={current.puzzle.number + 1}">
+        "Next kitchen" <Icon name={icons.arrow_right}/>
+      </a>
+    }
+    <div class="segmented" role="group" aria-label="Whose delivery to replay">
+      <button aria-pressed={game.replayed == :player} on.click={game.replay(:player)}>
+        "Your delivery"
+      </button>
+      <button aria-pressed={game.replayed == :scouts} on.click={game.replay(:scouts)}>
+        "The scouts'"
+      </button>
+    </div>
+    <div class="transport">
+      <button
+        class="icon"
+        aria-label={if @is_rolling { "Pause" } else { "Play" }}
+        on.click={game.toggle_pause()}
+      >
+        <Icon name={if @is_rolling { icons.pause } else { icons.play }}/>
+      </button>
+      <input
+        type="range"
+        aria-label="Replay position"
+        min="0"
+        max={playback.length}
+        value={Int(playback.position)}
+        on.input={game.seek(value)}
+      />
+    </div>
+  </section>
+}
+
+fn comparison(count: Int, par: Int) -> Text {
+  if count == par { return "That's just as few as the scouts." }
+  if count < par {
+    "That's {par - count} fewer than the scouts."
+  } else {
+    "The scouts took {count - par} fewer."
+  }
+}

@@ -1,0 +1,72 @@
+import test_tabs { css, wait }
+import ../player { color_at, get_home, open_kitchen, play, played, shows_cracker_at, way_home }
+
+with test_tabs
+
+test "getting home is announced, and then the whole delivery is replayed" {
+  tab = open_kitchen()
+  get_home(tab)
+  expect tab.is_visible("Home in 5 words!") and tab.is_visible("That's 1 fewer than the scouts.")
+  expect tab.count(css(".cheer")) == 1 and shows_cracker_at(tab, 740.0, 330.0)
+  wait(2s)
+  expect tab.texts(css(".caption .pulling")) == ["C"] and tab.count(css(".cheer")) == 0
+  wait(6s)
+  expect tab.value("Replay position") == "340" and shows_cracker_at(tab, 740.0, 330.0)
+}
+
+test "the word that would finish says so, and undoing it on the way calls off the party" {
+  tab = open_kitchen()
+  play(tab, way_home[..4])
+  tab.type("Your word", "chess")
+  expect tab.is_visible("That gets the cracker home!")
+  tab.press("enter")
+  play(tab, ["so"])
+  expect tab.is_visible("The cracker is home.") and played(tab) == way_home
+  tab.click("Undo")
+  wait(10s)
+  expect not tab.is_visible("Next kitchen") and played(tab) == way_home[..4]
+}
+
+test "the replay can be moved to any moment, and stays there until it's played" {
+  tab = open_kitchen()
+  get_home(tab)
+  tab.type("Replay position", "100")
+  wait(3s)
+  expect shows_cracker_at(tab, 300.0, 290.0)
+  tab.click("Play")
+  wait(1s)
+  tab.click("Pause")
+  stopped_at = tab.value("Replay position")
+  wait(1s)
+  expect tab.value("Replay position") == stopped_at and 140 < (stopped_at.to_int() else 0) <= 160
+}
+
+test "the scouts' delivery can be watched, and Undo then goes back to the player's own" {
+  tab = open_kitchen()
+  get_home(tab)
+  tab.click("The scouts'")
+  expect played(tab) == ["scans", "sands", "nests", "nests", "sodas", "sands"]
+  expect tab.is_visible("The scouts' 6 words") and shows_cracker_at(tab, 140.0, 250.0)
+  tab.click("Undo")
+  expect played(tab) == way_home[..4] and shows_cracker_at(tab, 660.0, 290.0)
+  expect tab.is_visible("4 words") and tab.is_visible("Your word")
+}
+
+test "the next kitchen starts afresh, even in the middle of the cheering" {
+  tab = open_kitchen()
+  get_home(tab)
+  tab.click("Next kitchen")
+  wait(3s)
+  expect tab.is_visible("Around the Corner") and tab.is_visible("No words yet")
+  expect shows_cracker_at(tab, 120.0, 115.0) and tab.is_focused("Your word")
+}
+
+test "letters that were typed on the way home leave no outline over the replay" {
+  tab = open_kitchen()
+  play(tab, way_home)
+  tab.type("Your word", "cc")
+  wait(1s)
+  expect color_at(tab, "#action", 770.0, 435.0).a > 0
+  wait(6s)
+  expect tab.is_visible("Next kitchen") and color_at(tab, "#action", 770.0, 435.0).a == 0
+}
