@@ -8,7 +8,7 @@ import ./playback
 
 const cheering_time = 1.8s
 
-pub data Game { puzzle: Puzzle, delivery: Delivery }
+pub data Game { puzzle: Puzzle, delivery: Delivery, had_hint: Bool = false }
 pub type Stage = scouting | impassable | ready(Game)
 pub type Replayed = player | scouts
 
@@ -47,7 +47,15 @@ pub fn play(word: Str) { change(it => it.play(word)) }
 
 pub fn undo() { change(it => it.undo()) }
 
-pub fn start_over() { change(it => it = Delivery(it.kitchen)) }
+pub fn start_over() {
+  if edit @stage is :ready(game) { game.had_hint = false }
+  draft.set("")
+  change(it => it = Delivery(it.kitchen))
+}
+
+pub fn note_hint() {
+  if edit @stage is :ready(game) { game.had_hint = true }
+}
 
 fn change<E>(make_change: fn(edit Delivery) fails E) fails E {
   if edit @stage is :ready(game) { make_change(edit game.delivery) }

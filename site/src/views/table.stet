@@ -1,6 +1,7 @@
 // The screen on which a kitchen is played: the picture, and the panel beside it.
 import icons { Icon }
 import ../state/game { Game }
+import ../state/hints
 import ./counter { Counter }
 import ./entry { Entry }
 import ./finish { Finish }
@@ -26,7 +27,14 @@ pub view Table(current: Game) {
         <Keys kitchen={current.delivery.kitchen}/>
       }
       <History/>
+      if hints.is_dead_end {
+        <p class="alert warning" role="alert">"The scouts can't find a way from here. Try undoing a word."</p>
+      }
       <div class="tools">
+        <button disabled={current.delivery.is_home()} aria-busy={hints.ask.running} on.click={hints.ask()}>
+          <Icon name={icons.lightbulb}/>
+          "Hint"
+        </button>
         <button disabled={@word_count == 0} on.click={game.undo()}>
           <Icon name={icons.undo_2}/>"Undo"
         </button>

@@ -1,0 +1,45 @@
+import test_tabs { BrowserTab, becomes_true, wait }
+import ../player { open_kitchen, play, played }
+
+with test_tabs
+
+fn take_hint(tab: BrowserTab) {
+  tab.click("Hint")
+  expect becomes_true(1s, () => tab.value("Your word") != "")
+}
+
+test "a hint puts the scouts' word in the field, and leaves the player to play it" {
+  tab = open_kitchen()
+  take_hint(tab)
+  expect tab.value("Your word") == "scans" and played(tab) == []
+  tab.press("enter")
+  take_hint(tab)
+  expect tab.value("Your word") == "sands"
+}
+
+test "hints lead home from wherever the player has wandered" {
+  set_time_limit(120s)
+  tab = open_kitchen()
+  play(tab, ["banana", "idiom", "acid"])
+  for _ in 0..30 {
+    if tab.is_disabled("Hint") { break }
+    take_hint(tab)
+    tab.press("enter")
+  }
+
+  expect becomes_true(40s, () => tab.is_visible("Next kitchen"))
+  expect played(tab)[..3] == ["banana", "idiom", "acid"]
+}
+
+test "a hint that comes late doesn't replace what the player has done since" {
+  tab = open_kitchen()
+  play(tab, ["so"])
+  tab.click("Hint")
+  play(tab, ["cat"])
+  wait(1s)
+  expect tab.value("Your word") == ""
+  tab.click("Hint")
+  tab.type("Your word", "mine")
+  wait(1s)
+  expect tab.value("Your word") == "mine"
+}
