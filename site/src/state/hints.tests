@@ -11,10 +11,10 @@ fn take_hint(tab: BrowserTab) {
 test "a hint puts the scouts' word in the field, and leaves the player to play it" {
   tab = open_kitchen()
   take_hint(tab)
-  expect tab.value("Your word") == "scans" and played(tab) == []
+  expect tab.value("Your word") == "sass" and played(tab) == []
   tab.press("enter")
   take_hint(tab)
-  expect tab.value("Your word") == "sands"
+  expect tab.value("Your word") == "sods"
 }
 
 test "hints lead home from wherever the player has wandered" {

@@ -45,7 +45,7 @@ test "the scouts' delivery can be watched, and Undo then goes back to the player
   tab = open_kitchen()
   get_home(tab)
   tab.click("The scouts'")
-  expect played(tab) == ["scans", "sands", "nests", "nests", "sodas", "sands"]
+  expect played(tab) == ["sass", "sods", "boss", "sass", "spans", "ands"]
   expect tab.is_visible("The scouts' 6 words") and shows_cracker_at(tab, 140.0, 250.0)
   tab.click("Undo")
   expect played(tab) == way_home[..4] and shows_cracker_at(tab, 660.0, 290.0)

@@ -28,10 +28,16 @@ pub view Table(current: Game) {
       }
       <History/>
       if hints.is_dead_end {
-        <p class="alert warning" role="alert">"The scouts can't find a way from here. Try undoing a word."</p>
+        <p class="alert warning" role="alert">
+          "The scouts can't find a way from here. Try undoing a word."
+        </p>
       }
       <div class="tools">
-        <button disabled={current.delivery.is_home()} aria-busy={hints.ask.running} on.click={hints.ask()}>
+        <button
+          disabled={current.delivery.is_home()}
+          aria-busy={hints.ask.running}
+          on.click={hints.ask()}
+        >
           <Icon name={icons.lightbulb}/>
           "Hint"
         </button>

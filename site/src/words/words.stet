@@ -29,6 +29,7 @@ fn every_form() -> List<Text> {
 
   for word in others.words() { found.push(word) }
 
+  found.retain(word => word.size <= longest)
   found.sort()
   found.dedup()
   found
