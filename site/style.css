@@ -165,6 +165,12 @@ body { background: none }
 .finish .button { height: 44px }
 .finish .segmented { display: flex; width: auto }
 .finish .segmented button { flex: 1 }
+.stars { display: flex; gap: 0.1em; color: light-dark(#b9ad98, #6f6354) }
+.stars > span { display: grid }
+.stars .earned { color: #d99100 }
+.stars .earned svg { fill: #ffc833 }
+.finish .stars { margin-bottom: 4px; font-size: 1.75rem }
+
 .transport { display: flex; align-items: center; gap: 10px }
 .transport input { flex: 1; min-width: 0 }
 

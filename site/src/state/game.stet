@@ -1,10 +1,12 @@
 // The kitchen that's being played, and what the player can do in it.
 import router
 import worker
+import ../kitchens/progress { Stars, stars_for }
 import ../kitchens/puzzle { Number, Puzzle, scout }
 import ../rules/delivery { Delivery, Refusal }
 import ./draft
 import ./playback
+import ./saved
 
 const cheering_time = 1.8s
 
@@ -12,7 +14,10 @@ pub data Game { puzzle: Puzzle, delivery: Delivery, had_hint: Bool = false }
 pub type Stage = scouting | impassable | ready(Game)
 pub type Replayed = player | scouts
 
-pub live number: Number = number_in_address() else 1
+// It's read just once, so that playing in another tab doesn't change this one's kitchen.
+var resumed = saved.last_played()
+
+pub live number: Number = number_in_address() else @resumed
 pub var stage = Stage.scouting
 pub live current: Game? = if @stage is :ready(game) { game } else { none }
 
@@ -20,6 +25,8 @@ pub live current: Game? = if @stage is :ready(game) { game } else { none }
 pub var has_arrived = false
 pub var replayed = Replayed.player
 pub live is_cheering = @has_arrived and celebrate.running
+
+pub fn Game.stars(self) -> Stars { stars_for(@delivery.hauls.size, @puzzle.par(), @had_hint) }
 
 fn number_in_address() -> Number? { Number.of(try (try router.query("kitchen")).to_int()) }
 
@@ -38,9 +45,12 @@ task open_kitchen {
     return
   }
 
-  begun = Delivery(found.kitchen())
+  record = saved.record_of(wanted)
+  begun = Delivery.of(found.kitchen(), record.words)
   playback.cut_to_end(begun)
-  @stage = :ready(Game { puzzle: found, delivery: begun })
+  @stage = :ready(Game { puzzle: found, delivery: begun, had_hint: record.had_hint })
+  @has_arrived = begun.is_home()
+  saved.note_visit(wanted)
 }
 
 pub fn play(word: Str) { change(it => it.play(word)) }
@@ -55,6 +65,7 @@ pub fn start_over() {
 
 pub fn note_hint() {
   if edit @stage is :ready(game) { game.had_hint = true }
+  save()
 }
 
 fn change<E>(make_change: fn(edit Delivery) fails E) fails E {
@@ -63,7 +74,12 @@ fn change<E>(make_change: fn(edit Delivery) fails E) fails E {
   delivery = @current?.delivery else return
   if @has_arrived { playback.cut_to_end(delivery) } else { playback.follow(delivery) }
   leave_replay()
+  save()
   if delivery.is_home() { celebrate() }
+}
+
+fn save() {
+  if @current is some(game) { saved.keep(game) }
 }
 
 // Waits for the picture to catch up, lets the ants cheer, and then replays the whole delivery.

@@ -3,14 +3,17 @@ import icons { Icon }
 import ../kitchens/puzzle { last_number }
 import ../state/game { Game }
 import ../state/playback
+import ./stars { Stars }
 
 pub view Finish(current: Game) {
   live is_rolling = not (playback.is_paused or playback.is_at_end)
 
   <section class="finish">
     <div role="status">
+      <Stars count={current.stars()}/>
       <strong>"Home in {current.delivery.hauls.size.with_noun("word", "words")}!"</strong>
       <p>{comparison(current.delivery.hauls.size, current.puzzle.par())}</p>
+      if current.stars() < 3 { <p class="muted">{next_star(current.stars())}</p> }
     </div>
     if current.puzzle.number < last_number {
       <a class="button primary" autofocus href="?kitchen={current.puzzle.number + 1}">
@@ -43,6 +46,10 @@ pub view Finish(current: Game) {
       />
     </div>
   </section>
+}
+
+fn next_star(stars: Int) -> Str {
+  if stars == 1 { "Get home without a hint for a second star." } else { "Match the scouts for the third star." }
 }
 
 fn comparison(count: Int, par: Int) -> Text {

@@ -1,0 +1,29 @@
+// What's remembered of each kitchen: the words played so far, and the best result.
+import json { Json }
+import ./puzzle { Number }
+
+pub type Stars = Int where 0 <= it <= 3
+
+pub data Record { words: List<Text> = [], had_hint: Bool = false, stars: Stars = 0, fewest_words: Int? = none }
+Record is Json
+
+pub data Progress { last_played: Number = 1, records: Map<Int, Record> = Map() }
+Progress is Json
+
+// One star is for getting home, the second for doing so unaided, and the third for also matching the scouts.
+pub fn stars_for(word_count: Int, par: Int, had_hint: Bool) -> Stars {
+  if had_hint { 1 } else if word_count > par { 2 } else { 3 }
+}
+
+pub fn Progress.record_of(self, number: Number) -> Record { @records.get(number) else Record {} }
+
+pub fn Record.note_arrival(edit self, word_count: Int, stars: Stars) {
+  // Playing a kitchen again never costs the player a better result.
+  claim @stars >= old @stars and @stars >= stars
+  claim @fewest_words is some(now) and now <= word_count and now <= (old @fewest_words else now)
+
+  @stars = max(@stars, stars)
+  @fewest_words = min(@fewest_words else word_count, word_count)
+}
+
+expect stars_for(6, 6, false) == 3 and stars_for(7, 6, false) == 2 and stars_for(5, 6, true) == 1

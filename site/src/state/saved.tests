@@ -1,0 +1,67 @@
+import test_tabs { open_blank_tab, role }
+import ../player {
+  get_home, open_kitchen, play, played, shows_cracker_at, wait_for_scouts, way_home,
+}
+
+with test_tabs
+
+test "a reload carries on from the same place" {
+  tab = open_kitchen()
+  play(tab, ["toss", "so", "so"])
+  tab.click("Undo")
+  tab.reload()
+  wait_for_scouts(tab)
+  expect played(tab) == ["toss", "so"] and shows_cracker_at(tab, 260.0, 250.0)
+}
+
+test "each kitchen keeps its own words, and the page opens at the last one" {
+  tab = open_kitchen()
+  play(tab, ["toss"])
+  tab.visit("/?kitchen=2")
+  wait_for_scouts(tab)
+  play(tab, ["us"])
+  tab.visit("/")
+  wait_for_scouts(tab)
+  expect tab.is_visible("Around the Corner") and played(tab) == ["us"]
+  tab.visit("/?kitchen=1")
+  wait_for_scouts(tab)
+  expect played(tab) == ["toss"]
+}
+
+test "a finished kitchen opens at its result" {
+  tab = open_kitchen()
+  get_home(tab)
+  tab.reload()
+  wait_for_scouts(tab)
+  expect tab.is_visible("Home in 5 words!") and tab.is_visible(role(:img, "3 of 3 stars"))
+}
+
+test "a hint costs two stars, even after a reload, until the player starts over" {
+  tab = open_kitchen()
+  tab.click("Hint")
+  tab.reload()
+  wait_for_scouts(tab)
+  play(tab, way_home)
+  tab.reload()
+  wait_for_scouts(tab)
+  expect tab.is_visible(role(:img, "1 of 3 stars"))
+  tab.click("Start over")
+  play(tab, ["is", "is"] + way_home)
+  tab.reload()
+  wait_for_scouts(tab)
+  expect tab.is_visible(role(:img, "2 of 3 stars")) and tab.is_visible("The scouts took 1 fewer.")
+}
+
+test "saved words that the rules refuse are dropped" {
+  tab = open_blank_tab()
+  tab.store(:local, "progress", `{"last_played":1,"records":[[1,{"words":["so","sssssss","so"]}]]}`)
+  tab.visit("/")
+  wait_for_scouts(tab)
+  expect played(tab) == ["so"]
+}
+
+test "a kitchen that doesn't exist gives the first" {
+  for address in ["/?kitchen=0", "/?kitchen=10000", "/?kitchen=pie"] {
+    expect open_kitchen(address).is_visible("The First Crumb")
+  }
+}
