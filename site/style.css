@@ -19,7 +19,10 @@ body { background: none }
   min-height: 64px;
 }
 
-.page h1 { margin: 0 auto 0 0; font-size: 1.5rem; font-weight: 800 }
+.page > header hgroup { display: flex; flex-wrap: wrap; align-items: baseline; gap: 0 14px; margin-right: auto }
+.page > header p { margin: 0; color: var(--muted-foreground) }
+.page h1 { margin: 0; font-size: 1.5rem; font-weight: 800 }
+.page h2 { font-family: var(--font-heading) }
 
 /* The picture is as large as it can be while all of it fits in the window. */
 .table {
@@ -176,6 +179,19 @@ body { background: none }
 
 .tools { display: flex; flex-wrap: wrap; gap: 8px }
 .tools > * { flex: auto }
+
+.chooser { width: min(960px, 100vw - 24px); max-width: none }
+.chooser header { display: flex; align-items: center; gap: 6px; margin-bottom: 12px }
+.chooser h2 { margin: 0 auto 0 0 }
+.chooser nav { display: grid; grid-template-columns: repeat(auto-fill, minmax(min(190px, 45%), 1fr)); gap: 6px }
+.chooser a { display: grid; align-content: start; gap: 4px; padding: 8px; border-radius: 12px; color: inherit; text-decoration: none }
+.chooser a:hover { background: var(--muted) }
+.chooser a[aria-current="true"] { box-shadow: inset 0 0 0 2px var(--primary) }
+.chooser canvas { width: 100%; border-radius: 6px }
+.chooser .result { display: flex; align-items: center; gap: 8px }
+
+.help { width: min(540px, 100vw - 24px); max-width: none }
+.help li + li { margin-top: 8px }
 
 @keyframes burst {
   0%, 75% { opacity: 1 }

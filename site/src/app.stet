@@ -1,27 +1,51 @@
+import icons { Icon }
 import ./state/draft
 import ./state/game
+import ./views/chooser { Chooser }
+import ./views/help { Help }
 import ./views/table { Table }
+
+type Overlay = kitchens | help
+
+view Page() {
+  var overlay: Overlay? = none
+
+  <div class="page" on.keydown={type_anywhere(event)}>
+    <header>
+      <hgroup>
+        <h1>"Ants Around the Corner"</h1>
+        <p>"Type words to haul the cracker to the nest."</p>
+      </hgroup>
+      <button aria-label="Kitchens" on.click={@overlay = :kitchens}>
+        <Icon name={icons.layout_grid}/>
+        <span class="wide-only">"Kitchens"</span>
+      </button>
+      <button aria-label="How to play" on.click={@overlay = :help}>
+        <Icon name={icons.circle_help}/>
+        <span class="wide-only">"How to play"</span>
+      </button>
+    </header>
+    match game.stage {
+      :scouting => <main class="notice">
+        <span class="spinner"></span>
+        <p role="status">"The scouts are looking for a way through kitchen {game.number}…"</p>
+      </main>
+      :impassable => <main class="notice">
+        <p role="status">"The scouts found no way through this kitchen. Please choose another."</p>
+      </main>
+      :ready(current) => <Table current={current} key={current.puzzle.number}/>
+    }
+    if @overlay == some(:kitchens) { <Chooser on.close={@overlay = none}/> }
+    if @overlay == some(:help) { <Help on.close={@overlay = none}/> }
+  </div>
+}
 
 // A letter goes to the word's field, even if a click has taken the focus somewhere else.
 fn type_anywhere(key: KeyEvent) {
-  if key.in_text_field or key.ctrl or key.meta or key.alt or game.has_arrived { return }
+  if key.in_text_field or key.ctrl or key.meta or key.alt { return }
+  if game.current is none or game.has_arrived { return }
   if key.key.size != 1 or key.key[0] is not 'a'..='z' | 'A'..='Z' { return }
   key.prevent_default()
   draft.add(key.key)
   Window.focus("word")
-}
-
-view Page() {
-  <div class="page" on.keydown={type_anywhere(event)}>
-    <header><h1>"Ants Around the Corner"</h1></header>
-    match game.stage {
-      :scouting => <main class="notice">
-        <p role="status">"The scouts are looking for a way through…"</p>
-      </main>
-      :impassable => <main class="notice">
-        <p role="status">"The scouts found no way through this kitchen."</p>
-      </main>
-      :ready(current) => <Table current={current} key={current.puzzle.number}/>
-    }
-  </div>
 }

@@ -1,4 +1,4 @@
-import test_tabs { css, wait }
+import test_tabs { css, open_tab, wait }
 import ./player { color_at, open_kitchen, play, played, shows_cracker_at }
 
 with test_tabs
@@ -30,4 +30,21 @@ test "Undo takes back a word, even while the ants are pulling, and Start over ta
   expect played(tab) == ["so", "so"] and shows_cracker_at(tab, 220.0, 250.0)
   tab.click("Start over")
   expect played(tab) == [] and shows_cracker_at(tab, 140.0, 250.0)
+}
+
+test "the help opens and closes, and takes no letters meanwhile" {
+  tab = open_kitchen()
+  tab.click("How to play")
+  tab.press("s")
+  tab.click("Got it")
+  expect not tab.is_visible("Got it") and tab.value("Your word") == ""
+}
+
+test "no kitchen is shown until the scouts are back" {
+  tab = open_tab("/")
+  expect tab.is_visible("The scouts are looking for a way through kitchen 1…")
+  expect tab.count(css("canvas")) == 0
+  wait(1s)
+  expect tab.is_visible("Kitchen 1. The scouts got home in 6 words.")
+    and tab.count(css("canvas")) == 2
 }

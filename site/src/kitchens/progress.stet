@@ -4,13 +4,20 @@ import ./puzzle { Number }
 
 pub type Stars = Int where 0 <= it <= 3
 
-pub data Record { words: List<Text> = [], had_hint: Bool = false, stars: Stars = 0, fewest_words: Int? = none }
+pub data Record {
+  words: List<Text> = [],
+  had_hint: Bool = false,
+  stars: Stars = 0,
+  fewest_words: Int? = none,
+}
+
 Record is Json
 
 pub data Progress { last_played: Number = 1, records: Map<Int, Record> = Map() }
 Progress is Json
 
-// One star is for getting home, the second for doing so unaided, and the third for also matching the scouts.
+// One star is for getting home, the second for doing so unaided, and the third for also matching
+// the scouts.
 pub fn stars_for(word_count: Int, par: Int, had_hint: Bool) -> Stars {
   if had_hint { 1 } else if word_count > par { 2 } else { 3 }
 }

@@ -6,7 +6,8 @@ import ../scouts/search
 import ./crew
 import ./plans
 
-pub const last_number = 9999
+// That's eight rounds of the floor plans.
+pub const last_number = 64
 pub type Number = Int where 1 <= it <= last_number
 
 const most_crews = 20

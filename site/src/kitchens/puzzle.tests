@@ -1,8 +1,8 @@
 fn scouted(number: Number) -> Puzzle { scout(number) else panic("the scouts gave up") }
 
-test "the scouts' words really get the cracker home, in every plan and its mirror image" {
-  set_time_limit(120s)
-  for number in 1..=16 {
+test "the scouts' words really get the cracker home, in every kitchen" {
+  set_time_limit(300s)
+  for number in 1..=last_number {
     found = scouted(number)
     var delivery = Delivery(found.kitchen())
     for word in found.route.words() { delivery.play(word) }

@@ -4,8 +4,8 @@ import math { tau }
 import ../kitchens/plans
 import ../rules/geometry { Pose, pixel, radians }
 
-// A canvas has this many of its own pixels for each of the kitchen's, which keeps it sharp.
-pub const sharpness = 2
+// The main canvas has this many of its own pixels for each of the kitchen's, which keeps it sharp.
+const sharpness = 2
 pub const canvas_width = plans.width * sharpness
 pub const canvas_height = plans.height * sharpness
 
@@ -15,12 +15,15 @@ pub fn center_of(pose: Pose) -> Point {
   Point { x: F64(pose.x) / F64(pixel), y: F64(pose.y) / F64(pixel) }
 }
 
+// Clears the canvas, and fits the kitchen to it.
 pub fn wipe(pen: CanvasRenderingContext2D) {
-  pen.set_transform(sharpness, 0, 0, sharpness, 0, 0)
+  pen.set_transform(scale_of(pen), 0, 0, scale_of(pen), 0, 0)
   pen.clear_rect(0, 0, plans.width, plans.height)
   pen.line_cap = :round
   pen.line_join = :round
 }
+
+fn scale_of(pen: CanvasRenderingContext2D) -> F64 { F64(pen.canvas.width) / F64(plans.width) }
 
 // Paints with the origin at this point, and the x axis turned by this many radians.
 pub fn placed(pen: CanvasRenderingContext2D, x: F64, y: F64, angle: F64, paint: fn()) {
@@ -40,9 +43,9 @@ pub fn posed(pen: CanvasRenderingContext2D, pose: Pose, paint: fn()) {
 pub fn with_shadow(pen: CanvasRenderingContext2D, height: F64, paint: fn()) {
   pen.save()
   pen.shadow_color = "rgb(45 40 25 / 0.38)"
-  pen.shadow_blur = height * 3.0
-  pen.shadow_offset_x = height
-  pen.shadow_offset_y = height * 1.5
+  pen.shadow_blur = height * 1.5 * scale_of(pen)
+  pen.shadow_offset_x = height * 0.5 * scale_of(pen)
+  pen.shadow_offset_y = height * 0.75 * scale_of(pen)
   paint()
   pen.restore()
 }

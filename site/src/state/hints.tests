@@ -43,3 +43,14 @@ test "a hint that comes late doesn't replace what the player has done since" {
   wait(1s)
   expect tab.value("Your word") == "mine"
 }
+
+test "the scouts say so when they can't help, until the player moves" {
+  set_time_limit(120s)
+  tab = open_kitchen("/?kitchen=7")
+  play(tab, ["eggs", "slugs", "sass", "sass", "snaps", "bunch", "aha", "forces", "pizzas"])
+  tab.click("Hint")
+  apology = "The scouts can't find a way from here. Try undoing a word."
+  expect becomes_true(1s, () => tab.is_visible(apology)) and tab.value("Your word") == ""
+  tab.click("Undo")
+  expect not tab.is_visible(apology)
+}

@@ -61,7 +61,7 @@ test "saved words that the rules refuse are dropped" {
 }
 
 test "a kitchen that doesn't exist gives the first" {
-  for address in ["/?kitchen=0", "/?kitchen=10000", "/?kitchen=pie"] {
+  for address in ["/?kitchen=0", "/?kitchen=65", "/?kitchen=pie"] {
     expect open_kitchen(address).is_visible("The First Crumb")
   }
 }

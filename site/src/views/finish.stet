@@ -49,7 +49,11 @@ pub view Finish(current: Game) {
 }
 
 fn next_star(stars: Int) -> Str {
-  if stars == 1 { "Get home without a hint for a second star." } else { "Match the scouts for the third star." }
+  if stars == 1 {
+    "Get home without a hint for a second star."
+  } else {
+    "Match the scouts for the third star."
+  }
 }
 
 fn comparison(count: Int, par: Int) -> Text {
