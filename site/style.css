@@ -33,8 +33,12 @@ body { background: none }
   gap: 20px;
 }
 
-.counter { position: relative; container-type: inline-size; display: grid; overflow: hidden; border-radius: 12px }
-.counter canvas { grid-area: 1 / 1; width: 100% }
+.counter { position: relative; container-type: inline-size; overflow: hidden; border-radius: 12px }
+.layers { position: relative; display: grid; width: 100cqw }
+.layers canvas { grid-area: 1 / 1; width: 100% }
+
+/* The zoom buttons would cover a corner of the kitchen, so they wait until they're wanted. */
+.counter:not(:hover, :focus-within) button { opacity: 0 }
 
 .caption {
   position: absolute;
@@ -45,6 +49,7 @@ body { background: none }
   border-radius: 1.6cqw;
   background: light-dark(#fffdf7ee, #29211bee);
   box-shadow: 0 2px 10px #0004;
+  pointer-events: none;
 }
 
 .caption.above { inset: 4% auto auto 50% }
@@ -192,6 +197,23 @@ body { background: none }
 
 .help { width: min(540px, 100vw - 24px); max-width: none }
 .help li + li { margin-top: 8px }
+
+/* On a narrow screen the field comes right under the picture, so that both fit above a keyboard. */
+@media (max-width: 860px) {
+  .page { padding: 0 8px 8px }
+  .page > header { min-height: 52px; gap: 4px }
+  .page > header p { display: none }
+  .page h1 { font-size: 1rem }
+  .table { grid-template-columns: minmax(0, max(360px, 90dvh)); gap: 8px }
+  .table aside { padding: 12px; gap: 10px }
+  .table hgroup, .words { order: 1 }
+  .played { flex: none; contain: none; max-height: 160px }
+}
+
+@media (prefers-reduced-motion: reduce) {
+  .cheer { display: none }
+  .entry.refused input { animation: none }
+}
 
 @keyframes burst {
   0%, 75% { opacity: 1 }

@@ -48,3 +48,19 @@ test "no kitchen is shown until the scouts are back" {
   expect tab.is_visible("Kitchen 1. The scouts got home in 6 words.")
     and tab.count(css("canvas")) == 2
 }
+
+test "the picture says in words where the nest is" {
+  tab = open_kitchen()
+  play(tab, ["chess"])
+  expect tab.name_of(css("#action"))
+    == "From the cracker, the nest is 530 right and 60 down. A tug is 40."
+}
+
+test "a phone shows the picture, the field and the keys together, even for the longest word" {
+  tab = open_kitchen("/?kitchen=3")
+  tab.resize(360, 640)
+  tab.type("Your word", "strawberries")
+  keys = tab.bounding_box(css(".keys"))
+  expect not tab.overflows_horizontally(css("html")) and keys.y + keys.height <= 640.0
+  expect tab.bounding_box(css("#action")).width == 344.0
+}

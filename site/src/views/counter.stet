@@ -1,16 +1,21 @@
 // The picture. It's two canvases, so that the scenery isn't painted again each time the cracker
 // moves.
 import browser
+import extra/zoomable { Zoomable }
 import ../kitchens/plans
 import ../picture/action
 import ../picture/brush { canvas_height, canvas_width }
 import ../picture/scenery
 import ../rules/cracker { Disc }
+import ../rules/geometry { Pose, pixel }
 import ../rules/kitchen { Kitchen }
+import ../rules/tug { step_length, steps_in_tug }
 import ../state/draft
 import ../state/game
 import ../state/playback
 import ./tiles { Tiles }
+
+const tug_length = steps_in_tug * step_length / pixel
 
 pub view Counter(kitchen: Kitchen) {
   var pen: CanvasRenderingContext2D? = none
@@ -25,23 +30,27 @@ pub view Counter(kitchen: Kitchen) {
   }
 
   <div class="counter">
-    <canvas
-      id="scenery"
-      width={canvas_width}
-      height={canvas_height}
-      aria-hidden="true"
-      on.mount={paint_scenery(element, kitchen)}
-    ></canvas>
-    <canvas
-      id="action"
-      width={canvas_width}
-      height={canvas_height}
-      role="img"
-      aria-label="The kitchen"
-      on.mount={@pen = element.get_context("2d")}
-    ></canvas>
+    <Zoomable label="The kitchen">
+      <div class="layers">
+        <canvas
+          id="scenery"
+          width={canvas_width}
+          height={canvas_height}
+          aria-hidden="true"
+          on.mount={paint_scenery(element, kitchen)}
+        ></canvas>
+        <canvas
+          id="action"
+          width={canvas_width}
+          height={canvas_height}
+          role="img"
+          aria-label={whereabouts(kitchen, playback.reel?.pose() else kitchen.start)}
+          on.mount={@pen = element.get_context("2d")}
+        ></canvas>
+        if game.is_cheering { <Cheer nest={kitchen.nest}/> }
+      </div>
+    </Zoomable>
     <Caption/>
-    if game.is_cheering { <Cheer nest={kitchen.nest}/> }
   </div>
 }
 
@@ -75,6 +84,14 @@ view Cheer(nest: Disc) {
       ></i>
     }
   </div>
+}
+
+// The picture in words, for someone who can't see it.
+fn whereabouts(kitchen: Kitchen, pose: Pose) -> Text {
+  if kitchen.is_home(pose) { return "The cracker is at the nest." }
+  (across, down) = (kitchen.nest.x - pose.x / pixel, kitchen.nest.y - pose.y / pixel)
+  "From the cracker, the nest is {across.abs()} {if across < 0 { "left" } else { "right" }}"
+    + " and {down.abs()} {if down < 0 { "up" } else { "down" }}. A tug is {tug_length}."
 }
 
 fn paint_scenery(canvas: HTMLCanvasElement, kitchen: Kitchen) {
