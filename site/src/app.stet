@@ -1,6 +1,7 @@
 import icons { Icon }
 import ./state/draft
 import ./state/game
+import ./state/sound
 import ./views/chooser { Chooser }
 import ./views/help { Help }
 import ./views/table { Table }
@@ -16,6 +17,14 @@ view Page() {
         <h1>"Ants Around the Corner"</h1>
         <p>"Type words to haul the cracker to the nest."</p>
       </hgroup>
+      <button
+        class="icon"
+        aria-label="Sound"
+        aria-pressed={not sound.is_muted}
+        on.click={sound.toggle()}
+      >
+        <Icon name={if sound.is_muted { icons.volume_x } else { icons.volume_2 }}/>
+      </button>
       <button aria-label="Kitchens" on.click={@overlay = :kitchens}>
         <Icon name={icons.layout_grid}/>
         <span class="wide-only">"Kitchens"</span>

@@ -64,3 +64,11 @@ test "a phone shows the picture, the field and the keys together, even for the l
   expect not tab.overflows_horizontally(css("html")) and keys.y + keys.height <= 640.0
   expect tab.bounding_box(css("#action")).width == 344.0
 }
+
+test "the sound can be turned off, and stays off" {
+  tab = open_kitchen()
+  expect tab.attribute("Sound", "aria-pressed") == "true"
+  tab.click("Sound")
+  tab.reload()
+  expect tab.attribute("Sound", "aria-pressed") == "false"
+}
