@@ -1,4 +1,5 @@
 import icons { Icon }
+import widgets/dialog
 import ./state/draft
 import ./state/game
 import ./state/sound
@@ -46,6 +47,7 @@ view Page() {
     }
     if @overlay == some(:kitchens) { <Chooser on.close={@overlay = none}/> }
     if @overlay == some(:help) { <Help on.close={@overlay = none}/> }
+    <dialog.ConfirmDialog/>
   </div>
 }
 
@@ -56,5 +58,4 @@ fn type_anywhere(key: KeyEvent) {
   if key.key.size != 1 or key.key[0] is not 'a'..='z' | 'A'..='Z' { return }
   key.prevent_default()
   draft.add(key.key)
-  Window.focus("word")
 }

@@ -21,8 +21,10 @@ pub fn set(text: Str) {
   @was_refused = false
 }
 
+// The focus goes to the field too, so that Enter then plays the word.
 pub fn add(letter: Str) {
   if @typed.size < words.longest { set(@typed + letter) }
+  Window.focus("word")
 }
 
 pub fn submit() {

@@ -65,3 +65,17 @@ test "a kitchen that doesn't exist gives the first" {
     expect open_kitchen(address).is_visible("The First Crumb")
   }
 }
+
+test "two tabs play different kitchens at once, and neither loses the other's words" {
+  first = open_kitchen()
+  second = open_kitchen("/?kitchen=2")
+  play(first, ["so"])
+  play(second, ["us"])
+  play(first, ["toss"])
+  expect first.is_visible("The First Crumb")
+  first.visit("/?kitchen=2")
+  second.visit("/?kitchen=1")
+  wait_for_scouts(first)
+  wait_for_scouts(second)
+  expect played(first) == ["us"] and played(second) == ["so", "toss"]
+}

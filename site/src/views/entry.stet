@@ -3,6 +3,7 @@ import icons { Icon }
 import ../rules/delivery { Delivery }
 import ../rules/haul { Haul }
 import ../state/draft
+import ../state/game
 import ../words/words
 import ./tiles { Tiles }
 
@@ -27,7 +28,15 @@ pub view Entry(delivery: Delivery) {
     <button class.primary={draft.is_playable}>"Pull" <Icon name={icons.corner_down_left}/></button>
     <div class="forecast">
       if not preview.letters.is_empty() { <Tiles kitchen={delivery.kitchen} hauled={preview}/> }
-      <p id="verdict" role="status">{verdict(delivery, preview, draft.was_refused)}</p>
+      <p id="verdict" role="status">
+        if game.number == 1 and delivery.hauls.is_empty() and preview.letters.is_empty() {
+          "Try "
+          <b>"chess"</b>
+          ". The C ant tugs once, the S ant tugs twice, and the other letters do nothing."
+        } else {
+          {verdict(delivery, preview, draft.was_refused)}
+        }
+      </p>
     </div>
   </form>
 }

@@ -52,3 +52,12 @@ test "the outline is where the word then takes the cracker" {
   wait(2s)
   expect shows_cracker_at(tab, 260.0, 250.0)
 }
+
+test "the first kitchen suggests a word, which does what the tip says" {
+  tab = open_kitchen()
+  expect tab.has_text(css("#verdict"), "Try chess.")
+  tab.type("Your word", "chess")
+  expect tab.texts(css(".forecast .worn")) == ["C", "S", "S"]
+  tab.click("Pull")
+  expect played(tab) == ["chess"] and not tab.has_text(css("#verdict"), "Try chess.")
+}

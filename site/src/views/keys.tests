@@ -28,11 +28,11 @@ test "a key says when its ant is up against a wall" {
   expect tab.is_visible("S pulls right, but a wall blocks it") and tab.is_visible("I pulls left")
 }
 
-test "a key types its letter" {
+test "a key types its letter, and Enter then plays the word" {
   tab = open_kitchen()
   tab.click("I pulls left")
   tab.click("S pulls right")
-  tab.click("Pull")
+  tab.press("enter")
   expect played(tab) == ["is"]
 }
 

@@ -1,5 +1,8 @@
 // The screen on which a kitchen is played: the picture, and the panel beside it.
 import icons { Icon }
+import widgets/dialog
+import ../rules/delivery { Delivery }
+import ../state/draft
 import ../state/game { Game }
 import ../state/hints
 import ./counter { Counter }
@@ -7,6 +10,9 @@ import ./entry { Entry }
 import ./finish { Finish }
 import ./history { History }
 import ./keys { Keys }
+
+// Losing up to this many words isn't worth a question.
+const few_words = 3
 
 pub view Table(current: Game) {
   live word_count = current.delivery.hauls.size
@@ -41,11 +47,27 @@ pub view Table(current: Game) {
           <Icon name={icons.lightbulb}/>
           "Hint"
         </button>
-        <button disabled={@word_count == 0} on.click={game.undo()}>
+        <button disabled={@word_count == 0} on.click={undo()}>
           <Icon name={icons.undo_2}/>"Undo"
         </button>
-        <button disabled={@word_count == 0} on.click={game.start_over()}>"Start over"</button>
+        <button disabled={@word_count == 0} on.click={await start_over(current.delivery)}>
+          "Start over"
+        </button>
       </div>
     </aside>
   </main>
+}
+
+// If a word is waiting, the page says that Enter will play it, so the focus can't stay on Undo.
+fn undo() {
+  game.undo()
+  if not draft.letters.is_empty() { Window.focus("word") }
+}
+
+fn start_over(delivery: Delivery) {
+  count = delivery.hauls.size
+  is_cheap = count <= few_words or delivery.is_home()
+  if is_cheap or await dialog.confirm("Take back all {count} words?", accept: "Take them back") {
+    game.start_over()
+  }
 }

@@ -1,0 +1,32 @@
+import test_tabs
+import ../player { open_kitchen, play, played }
+
+with test_tabs
+
+test "Start over asks before it takes back many words" {
+  tab = open_kitchen()
+  play(tab, ["so", "it", "so", "it"])
+  tab.click("Start over")
+  expect tab.is_visible("Take back all 4 words?")
+  tab.press("escape")
+  expect played(tab).size == 4
+  tab.click("Start over")
+  tab.click("Take them back")
+  expect played(tab) == []
+}
+
+test "after Undo, Enter plays the word that's waiting" {
+  tab = open_kitchen()
+  play(tab, ["so", "so"])
+  tab.type("Your word", "toss")
+  tab.click("Undo")
+  tab.press("enter")
+  expect played(tab) == ["so", "toss"]
+}
+
+test "clicking and typing at random breaks nothing" {
+  set_time_limit(180s)
+  tab = open_kitchen()
+  play(tab, ["chess"])
+  tab.run_random_steps(60)
+}
