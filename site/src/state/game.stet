@@ -3,7 +3,7 @@ import router
 import worker
 import ../kitchens/progress { Stars, stars_for }
 import ../kitchens/puzzle { Number, Puzzle, scout }
-import ../rules/delivery { Delivery, Refusal }
+import ../rules/delivery { Delivery }
 import ./draft
 import ./playback
 import ./saved
@@ -34,6 +34,7 @@ task open_kitchen {
   restart on @number
 
   @stage = :scouting
+  playback.clear()
   leave_replay()
   draft.set("")
   wanted = @number

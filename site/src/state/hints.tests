@@ -54,3 +54,11 @@ test "the scouts say so when they can't help, until the player moves" {
   tab.click("Undo")
   expect not tab.is_visible(apology)
 }
+
+test "Start over forgives a hint, even one that was never played" {
+  tab = open_kitchen()
+  expect tab.is_disabled("Start over")
+  take_hint(tab)
+  tab.click("Start over")
+  expect tab.is_disabled("Start over") and tab.value("Your word") == ""
+}

@@ -35,6 +35,8 @@ pub fn follow(delivery: Delivery) {
   @is_paused = false
 }
 
+pub fn clear() { @reel = none }
+
 pub fn cut_to_end(delivery: Delivery) {
   @reel = delivery
   @playhead = F64(@length)

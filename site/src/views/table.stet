@@ -50,7 +50,10 @@ pub view Table(current: Game) {
         <button disabled={@word_count == 0} on.click={undo()}>
           <Icon name={icons.undo_2}/>"Undo"
         </button>
-        <button disabled={@word_count == 0} on.click={await start_over(current.delivery)}>
+        <button
+          disabled={@word_count == 0 and not current.had_hint}
+          on.click={await start_over(current.delivery)}
+        >
           "Start over"
         </button>
       </div>
