@@ -55,7 +55,6 @@ proof fn misses_block(pose: Pose, block: Block, forward: Int, right: Int) {
   // From the crumb to the block's center.
   x = dx * unit - (forward * c - right * s)
   y = dy * unit - (forward * s + right * c)
-  prove x.abs() <= wide * unit and y.abs() <= tall * unit
 
   // A crumb in the block would be on both sides of each line that might separate the two.
   sum_is_bounded(forward, right, half_length * pixel, half_width * pixel, c, -s)
@@ -79,6 +78,7 @@ proof fn misses_disc(pose: Pose, disc: Disc, forward: Int, right: Int) {
   x = dx * unit - (forward * c - right * s)
   y = dy * unit - (forward * s + right * c)
 
+  // The crumb is at least as far from the disc's center as the cracker's nearest point is.
   gaps_are_real(front, dx, dy, forward, right, x, y)
   gaps_bound_distance(c, s, x, y, ahead, beside)
   is_past_radius(ahead, beside, disc.radius * scale)
@@ -87,9 +87,6 @@ proof fn misses_disc(pose: Pose, disc: Disc, forward: Int, right: Int) {
 proof fn sum_is_bounded(a: Int, b: Int, most_a: Int, most_b: Int, c: Int, s: Int) {
   require a.abs() <= most_a, b.abs() <= most_b
   claim (a * c + b * s).abs() <= most_a * c.abs() + most_b * s.abs()
-
-  mul_monotonic(a.abs(), most_a, c.abs())
-  mul_monotonic(b.abs(), most_b, s.abs())
 }
 
 // A point that's some way past the cracker's end or side is at least that far from each crumb.
@@ -111,10 +108,10 @@ proof fn gaps_are_real(
     >= ((dy * front.x - dx * front.y).abs() - half_width * scale) * unit
 
   length = front.x * front.x + front.y * front.y
+
+  // Along each of the cracker's axes, only one of the crumb's two offsets counts.
   prove x * front.x + y * front.y == (dx * front.x + dy * front.y) * unit - forward * length
   prove y * front.x - x * front.y == (dy * front.x - dx * front.y) * unit - right * length
-  product_grows(forward.abs(), length, half_length * pixel, unit * unit)
-  product_grows(right.abs(), length, half_width * pixel, unit * unit)
 }
 
 // This is Pythagoras, along the cracker's own axes.
@@ -126,8 +123,9 @@ proof fn gaps_bound_distance(c: Int, s: Int, x: Int, y: Int, ahead: Int, beside:
   (along, across) = ((x * c + y * s).abs(), (y * c - x * s).abs())
   product_grows(ahead * unit, ahead * unit, along, along)
   product_grows(beside * unit, beside * unit, across, across)
+
+  // Turning the axes scales a distance only by the length of the direction.
   prove squared(along) + squared(across) == (c * c + s * s) * (squared(x) + squared(y))
-  mul_monotonic(c * c + s * s, unit * unit, squared(x) + squared(y))
 }
 
 proof fn is_past_radius(ahead: Int, beside: Int, radius: Int) {

@@ -57,8 +57,6 @@ pub fn Delivery.of(kitchen: Kitchen, played: [Text]) -> Delivery {
 
   var delivery = Delivery(kitchen)
   for word in played {
-    invariant delivery.kitchen == kitchen
-
     delivery.play(word) catch _ { break }
   }
 

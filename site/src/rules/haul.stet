@@ -14,9 +14,7 @@ pub fn haul(kitchen: Kitchen, from: Pose, letters: Str) -> Haul {
   claim if kitchen.has_room_for(from) { result.has_room_in(kitchen) }
 
   var tugs = List<Tug>(), pose = from
-  for at, letter in letters.bytes {
-    invariant tugs.map(it => it.ant) == letters.bytes[..at].filter_map(it => kitchen.wearer(it))
-    invariant is_unbroken(from, tugs, pose)
+  for letter in letters.bytes {
     invariant every it in tugs { it.follows_rules(kitchen) }
 
     invariant if kitchen.has_room_for(from) {
@@ -57,8 +55,6 @@ pub proof fn one_tug_for_each_letter(kitchen: Kitchen, hauled: Haul, ant: Ant) {
   claim hauled.tugs.count(it => it.ant == ant) == hauled.letters.bytes.count(it => it == ant.letter)
 
   counts_agree(kitchen, hauled.letters.bytes, ant)
-  prove hauled.tugs.count(it => it.ant == ant)
-    == hauled.tugs.map(it => it.ant).count(it => it == ant)
 }
 
 proof fn counts_agree(kitchen: Kitchen, letters: [u8], ant: Ant) {
@@ -67,7 +63,5 @@ proof fn counts_agree(kitchen: Kitchen, letters: [u8], ant: Ant) {
     == letters.count(it => it == ant.letter)
 
   if letters.is_empty() { return }
-  last = letters[letters.size - 1]
-  prove (kitchen.wearer(last) == some(ant)) == (last == ant.letter)
   counts_agree(kitchen, letters[..letters.size - 1], ant)
 }
