@@ -43,3 +43,10 @@ test "typing goes to the field, wherever the focus was" {
   for letter in ["u", "s", "enter"] { tab.press(letter) }
   expect played(tab) == ["so", "us"]
 }
+
+test "a key's round arrow goes the way that its ant turns the cracker" {
+  tab = open_kitchen()
+
+  // The clockwise icon's stroke begins at its right edge, and only A turns clockwise.
+  expect tab.texts(css(".key:has(small path[d^='M21']) .tile")) == ["A"]
+}

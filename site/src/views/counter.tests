@@ -1,0 +1,35 @@
+import test_tabs { wait }
+import ../player { color_at, get_home, open_kitchen, play }
+
+with test_tabs
+
+test "the cracker is painted turned, with its ants" {
+  tab = open_kitchen()
+  play(tab, ["at"])
+  wait(1s)
+
+  // The center is at (140, 290), and 20 degrees clockwise puts the red S ant's back at (194, 310).
+  back = color_at(tab, "#action", 203.0, 310.0)
+  head = color_at(tab, "#action", 215.0, 317.0)
+  expect back.r > 190 and back.g < 80
+  expect head.a == 255 and head.r < 70
+}
+
+test "the nest's hole is where the cracker has to stop" {
+  tab = open_kitchen()
+  for (x, y) in [(0.0, -1.0), (0.0, 1.0), (-1.0, 0.0), (1.0, 0.0)] {
+    expect color_at(tab, "#scenery", 750.0 + x * 37.0, 350.0 + y * 37.0).r < 130
+    expect color_at(tab, "#scenery", 750.0 + x * 45.0, 350.0 + y * 45.0).r > 160
+  }
+}
+
+test "the trail reaches only as far as the replay has" {
+  tab = open_kitchen()
+  get_home(tab)
+
+  // The first word began at (140, 250), and the fourth at (540, 290).
+  expect color_at(tab, "#action", 540.0, 293.0).a == 255
+  tab.type("Replay position", "100")
+  expect color_at(tab, "#action", 140.0, 253.0).a == 255
+    and color_at(tab, "#action", 540.0, 293.0).a == 0
+}
