@@ -1,7 +1,8 @@
 // An ant on the cracker's rim. It turns with the cracker, so its grip and its facing are given as
 // the cracker sees them: x is forward, and y is to the right.
+import ./compass { Bearing }
 import ./cracker { half_length, half_width }
-import ./geometry { Angle, degrees, turned }
+import ./geometry { Angle, degrees, direction, turned }
 
 pub type Letter = u8 where 'a' <= it <= 'z'
 
@@ -22,8 +23,16 @@ pub data Grip { x: Int, y: Int }
 
 pub data Ant { letter: Letter, grip: Grip, facing: Facing }
 
+// Which way a facing points across the kitchen. This goes by the table's columns, while `heading`
+// goes by the order of its rows.
+pub spec fn Facing.bearing(self, cracker_angle: Angle) -> Bearing {
+  compass.bearing(direction(cracker_angle), @x, @y)
+}
+
 // Which way the ant pulls across the kitchen, when the cracker is at this angle.
 pub fn Ant.heading(self, cracker_angle: Angle) -> Angle {
+  claim compass.is_along(direction(result), @facing.bearing(cracker_angle))
+
   turned(cracker_angle, degrees(45 * Int(@facing)))
 }
 

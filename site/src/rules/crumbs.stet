@@ -1,4 +1,5 @@
-// The proof that `is_clear_of` misses nothing. None of this file runs.
+// Where each point of the cracker is, and the proof that `is_clear_of` misses none of them. None of
+// this file runs.
 import ./cracker { Block, Disc, Wall, half_length, half_width, is_clear_of }
 import ./geometry { Direction, Pose, direction, pixel, unit }
 
@@ -26,6 +27,9 @@ pub spec fn is_in_wall(pose: Pose, forward: Int, right: Int, wall: Wall) -> Bool
     }
   }
 }
+
+// Whether the middle crumb is in the nest's hole, or on its edge.
+pub spec fn is_over_nest(pose: Pose, nest: Disc) -> Bool { is_in_wall(pose, 0, 0, :disc(nest)) }
 
 spec fn squared(n: Int) -> Int { n * n }
 

@@ -1,6 +1,7 @@
 // The words that have been played in a kitchen, and where they took the cracker. The player's game
 // and the scouts' route are both Deliveries, and only this file can change one.
 import ../words/words
+import ./crumbs
 import ./geometry { Pose }
 import ./haul { Haul, haul }
 import ./kitchen { Kitchen }
@@ -24,7 +25,12 @@ pub fn Delivery.pose(self) -> Pose {
 }
 
 // A word is always played to its end, so sliding over the nest on the way doesn't count.
-pub fn Delivery.is_home(self) -> Bool { @kitchen.is_home(@pose()) }
+pub fn Delivery.is_home(self) -> Bool {
+  spec resting = if @hauls.is_empty() { @kitchen.start } else { @hauls[@hauls.size - 1].end }
+  claim result == crumbs.is_over_nest(resting, @kitchen.nest)
+
+  @kitchen.is_home(@pose())
+}
 
 pub fn Delivery.words(self) -> List<Text> { @hauls.map(it => it.letters) }
 

@@ -33,3 +33,16 @@ test "undo takes back one word, and does nothing at the start" {
 test "a list of words is played only as far as it's allowed" {
   expect Delivery.of(hallway(), ["so", "eee", "tee"]).words() == ["so"]
 }
+
+test "the cracker is home when its center is on the nest's edge, and not a hair outside it" {
+  // The nest's center is at (215, 100), and its radius is 15, which is also 9 across and 12 down.
+  (across, down) = each((15, 0), (-15, 0), (0, 15), (0, -15), (9, 12), (-12, -9))
+  edge = Pose.at(215 + across, 100 + down)
+  outside = Pose {
+    ..edge,
+    x: edge.x + i32(across.clamp(-1, 1)),
+    y: edge.y + i32(down.clamp(-1, 1)),
+  }
+
+  expect hallway().is_home(edge) and not hallway().is_home(outside)
+}

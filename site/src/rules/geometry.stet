@@ -2,6 +2,7 @@
 // on every device, and the prover can reason about it. As on a canvas, y grows downward, and so a
 // growing angle turns clockwise.
 import math { tau }
+import ./compass { Compass }
 
 // A position is measured in fine steps, and this many of them make a pixel of the picture.
 pub const pixel = 64
@@ -22,15 +23,23 @@ pub data Pose { x: i32, y: i32, angle: Angle }
 // too long, which the proofs about walls depend on.
 pub data Direction { x: Ratio, y: Ratio } where x * x + y * y <= unit * unit
 
-const directions: List<Direction> = List.filled_by(full_turn, angle => {
+const directions: Compass = List.filled_by(full_turn, angle => {
   Direction { x: scaled(radians(angle).cos()), y: scaled(radians(angle).sin()) }
 })
 
 fn scaled(ratio: F64) -> Ratio { (ratio * F64(unit)).trunc().to_int_clamped(-unit, unit) }
 
-pub fn direction(angle: Angle) -> Direction { directions[angle] }
+pub fn direction(angle: Angle) -> Direction {
+  claim compass.is_nearly_unit(result)
 
-pub fn turned(angle: Angle, change: Int) -> Angle { (angle + change).floor_mod(full_turn) }
+  directions[angle]
+}
+
+pub fn turned(angle: Angle, change: Int) -> Angle {
+  claim (angle + change - result) % full_turn == 0
+
+  (angle + change).floor_mod(full_turn)
+}
 
 pub fn degrees(count: Int) -> Angle { turned(0, count * full_turn / 360) }
 

@@ -1,6 +1,7 @@
 // Everything that stays the same during a delivery.
 import ./ant { Ant }
 import ./cracker { Disc, Wall, is_clear_of }
+import ./crumbs
 import ./geometry { Pose, pixel }
 
 // What a wall looks like. The rules treat them all alike.
@@ -27,7 +28,14 @@ pub data Kitchen { things: List<Thing>, start: Pose, nest: Disc, crew: List<Ant>
     // The cracker doesn't start in a wall.
     things.all(thing => is_clear_of(start, thing.wall))
 
-pub fn Kitchen.wearer(self, letter: u8) -> Ant? { @crew.first_where(ant => ant.letter == letter) }
+pub fn Kitchen.wearer(self, letter: u8) -> Ant? {
+  claim if result is some(found) { @crew.has(found) and found.letter == letter }
+  claim every member in @crew {
+    if member.letter == letter { result == some(member) }
+  }
+
+  @crew.first_where(ant => ant.letter == letter)
+}
 
 pub fn Kitchen.has_room_for(self, pose: Pose) -> Bool {
   @things.all(thing => is_clear_of(pose, thing.wall))
@@ -35,6 +43,8 @@ pub fn Kitchen.has_room_for(self, pose: Pose) -> Bool {
 
 // The cracker is home when its center is over the nest.
 pub fn Kitchen.is_home(self, pose: Pose) -> Bool {
+  claim result == crumbs.is_over_nest(pose, @nest)
+
   (dx, dy) = (pose.x - @nest.x * pixel, pose.y - @nest.y * pixel)
   radius: Int = @nest.radius * pixel
   dx * dx + dy * dy <= radius * radius

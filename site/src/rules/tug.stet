@@ -1,7 +1,8 @@
 // One tug by one ant. The cracker moves in steps of two pixels, and stops short of
 // the first step that would touch a wall.
 import ./ant { Ant }
-import ./geometry { Pose, direction, pixel, turned, unit }
+import ./compass { finer }
+import ./geometry { Pose, Ratio, direction, pixel, turned, unit }
 import ./kitchen { Kitchen }
 
 // A whole tug slides the cracker 40 pixels.
@@ -28,7 +29,8 @@ pub fn tug(kitchen: Kitchen, ant: Ant, from: Pose) -> Tug {
 
 // The cracker touches no wall on the way, and nothing but a wall cuts the tug short.
 pub spec fn Tug.follows_rules(self, kitchen: Kitchen) -> Bool {
-  @is_clear_in(kitchen) and if @was_stopped() { not kitchen.has_room_for(@pose_at(@steps + 1)) }
+  @is_clear_in(kitchen)
+    and if @steps != steps_in_tug { not kitchen.has_room_for(@pose_at(@steps + 1)) }
 }
 
 spec fn Tug.is_clear_in(self, kitchen: Kitchen) -> Bool {
@@ -37,12 +39,31 @@ spec fn Tug.is_clear_in(self, kitchen: Kitchen) -> Bool {
 
 // The ant pulls in a straight line, the way that it faced when the tug began.
 pub fn Tug.pose_at(self, step: Step) -> Pose {
+  spec way_faced = @ant.facing.bearing(@from.angle)
+  claim is_slid(result.x - @from.x, way_faced.x, step)
+  claim is_slid(result.y - @from.y, way_faced.y, step)
+  claim result.angle == turned(@from.angle, @ant.spin() * step)
+  claim if step == 0 { result == @from }
+
   way = direction(@ant.heading(@from.angle))
+  proof rounding_is_slight(way.x, way_faced.x, step)
+  proof rounding_is_slight(way.y, way_faced.y, step)
   Pose {
     x: i32(@from.x + way.x * step * step_length / unit),
     y: i32(@from.y + way.y * step * step_length / unit),
     angle: turned(@from.angle, @ant.spin() * step),
   }
+}
+
+// Whether a move along one axis is this step's share of 40 pixels, to a 16th of a pixel.
+spec fn is_slid(moved: Int, bearing: Int, step: Step) -> Bool {
+  error = moved * steps_in_tug * unit * finer - 40 * pixel * step * bearing
+  error.abs() <= pixel / 16 * steps_in_tug * unit * finer
+}
+
+proof fn rounding_is_slight(way: Ratio, bearing: Int, step: Step) {
+  require (way * finer - bearing).abs() <= 2 * finer
+  claim is_slid(way * step * step_length / unit, bearing, step) by { cases step }
 }
 
 pub fn Tug.end(self) -> Pose { @pose_at(@steps) }
