@@ -57,7 +57,7 @@ pub proof fn one_tug_for_each_letter(kitchen: Kitchen, hauled: Haul, ant: Ant) {
   counts_agree(kitchen, hauled.letters.bytes, ant)
 }
 
-proof fn counts_agree(kitchen: Kitchen, letters: [u8], ant: Ant) {
+pub proof fn counts_agree(kitchen: Kitchen, letters: [u8], ant: Ant) {
   require kitchen.crew.has(ant)
   claim letters.filter_map(it => kitchen.wearer(it)).count(it => it == ant)
     == letters.count(it => it == ant.letter)

@@ -1,4 +1,4 @@
-import test_tabs { wait }
+import test_tabs { BrowserTab, css, wait }
 import ../player { color_at, get_home, open_kitchen, play }
 
 with test_tabs
@@ -32,4 +32,40 @@ test "the trail reaches only as far as the replay has" {
   tab.type("Replay position", "100")
   expect color_at(tab, "#action", 140.0, 253.0).a == 255
     and color_at(tab, "#action", 540.0, 293.0).a == 0
+}
+
+// The word in the caption, from the letter that's being pulled on.
+fn being_pulled(tab: BrowserTab) -> Text {
+  tab.texts(css(".caption .pulling, .caption .pulling ~ .tile")).join("")
+}
+
+test "each tug is seen once and in turn, even if frames are slow and the words come at once" {
+  frame_rate = each(2, 30)
+  tab = open_kitchen()
+  tab.set_frame_rate(frame_rate)
+  play(tab, ["chess", "is"])
+  var seen: List<Text> = [being_pulled(tab)]
+  for _ in 0..90 {
+    wait(1s / frame_rate)
+    seen.push(being_pulled(tab))
+    if seen.last() == "" { break }
+  }
+
+  seen.dedup()
+  expect seen == ["CHESS", "SS", "S", "IS", "S", ""]
+}
+
+test "the ant that's seen to strain is the one whose turn it is" {
+  tab = open_kitchen()
+  get_home(tab)
+
+  // Halfway through its tug, the purple C ant is at (140, 304), and glows for 21 pixels around.
+  tab.type("Replay position", "10")
+  glow = color_at(tab, "#action", 121.0, 309.0)
+  expect glow.b > glow.g + 50 and color_at(tab, "#action", 203.0, 289.0).r < 100
+
+  // Then it's the red S ant's turn, at (218, 290).
+  tab.type("Replay position", "30")
+  red = color_at(tab, "#action", 223.0, 309.0)
+  expect red.r > red.g + 50 and color_at(tab, "#action", 141.0, 329.0).b < 100
 }
