@@ -88,6 +88,58 @@ proof fn misses_disc(pose: Pose, disc: Disc, forward: Int, right: Int) {
   is_past_radius(ahead, beside, disc.radius * scale)
 }
 
+// If the cracker is clear of a wall, then so is any spot that its center could reach in one step.
+// Such a spot is given as the middle crumb of another pose.
+pub proof fn middle_is_clear(pose: Pose, wall: Wall, spot: Pose) {
+  require is_clear_of(pose, wall), is_near(pose, spot)
+  claim not is_in_wall(spot, 0, 0, wall)
+
+  match wall {
+    :block(block) => middle_misses_block(pose, block, spot)
+    :disc(disc) => middle_misses_disc(pose, disc, spot)
+  }
+}
+
+// At most 2 pixels apart along each axis.
+pub spec fn is_near(pose: Pose, spot: Pose) -> Bool {
+  -2 * pixel <= spot.x - pose.x <= 2 * pixel and -2 * pixel <= spot.y - pose.y <= 2 * pixel
+}
+
+proof fn middle_misses_block(pose: Pose, block: Block, spot: Pose) {
+  require cracker.is_clear_of_block(pose, block), is_near(pose, spot)
+  claim not is_in_wall(spot, 0, 0, :block(block))
+
+  if not is_in_wall(spot, 0, 0, :block(block)) { return }
+  front = direction(pose.angle)
+  dx = (block.left + block.right) * (pixel / 2) - pose.x
+  dy = (block.top + block.bottom) * (pixel / 2) - pose.y
+  wide = (block.right - block.left) * (pixel / 2)
+  tall = (block.bottom - block.top) * (pixel / 2)
+
+  // The block would be too near the center for any of the four lines to separate them.
+  prove front.x.abs() + front.y.abs() >= unit / 2
+  sum_is_bounded(dx, dy, wide + 2 * pixel, tall + 2 * pixel, front.x, front.y)
+  sum_is_bounded(dx, dy, wide + 2 * pixel, tall + 2 * pixel, -front.y, front.x)
+}
+
+proof fn middle_misses_disc(pose: Pose, disc: Disc, spot: Pose) {
+  require cracker.is_clear_of_disc(pose, disc), is_near(pose, spot)
+  claim not is_in_wall(spot, 0, 0, :disc(disc))
+
+  front = direction(pose.angle)
+  (c, s) = (front.x, front.y)
+  (dx, dy) = (disc.x * pixel - pose.x, disc.y * pixel - pose.y)
+  ahead = max((dx * c + dy * s).abs() - half_length * scale, 0)
+  beside = max((dy * c - dx * s).abs() - half_width * scale, 0)
+
+  // The spot is under the cracker, so it's no nearer to the disc than the cracker is.
+  sum_is_bounded(spot.x - pose.x, spot.y - pose.y, 2 * pixel, 2 * pixel, c, s)
+  sum_is_bounded(spot.x - pose.x, spot.y - pose.y, 2 * pixel, 2 * pixel, -s, c)
+  (x, y) = ((disc.x * pixel - spot.x) * unit, (disc.y * pixel - spot.y) * unit)
+  gaps_bound_distance(c, s, x, y, ahead, beside)
+  is_past_radius(ahead, beside, disc.radius * scale)
+}
+
 proof fn sum_is_bounded(a: Int, b: Int, most_a: Int, most_b: Int, c: Int, s: Int) {
   require a.abs() <= most_a, b.abs() <= most_b
   claim (a * c + b * s).abs() <= most_a * c.abs() + most_b * s.abs()

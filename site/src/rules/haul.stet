@@ -42,7 +42,7 @@ pub spec fn Haul.has_room_in(self, kitchen: Kitchen) -> Bool {
 }
 
 // Each tug begins where the one before it left the cracker.
-spec fn is_unbroken(from: Pose, tugs: [Tug], end: Pose) -> Bool {
+pub spec fn is_unbroken(from: Pose, tugs: [Tug], end: Pose) -> Bool {
   if tugs.is_empty() { return end == from }
   tugs[0].from == from
     and tugs[tugs.size - 1].end() == end

@@ -2,7 +2,8 @@
 // the first step that would touch a wall.
 import ./ant { Ant }
 import ./compass { finer }
-import ./geometry { Pose, Ratio, direction, pixel, turned, unit }
+import ./crumbs
+import ./geometry { Pose, Ratio, direction, full_turn, pixel, turned, unit }
 import ./kitchen { Kitchen }
 
 // A whole tug slides the cracker 40 pixels.
@@ -11,7 +12,10 @@ pub const step_length = 2 * pixel
 
 pub type Step = Int where 0 <= it <= steps_in_tug
 
-pub data Tug { ant: Ant, from: Pose, steps: Step }
+// This is well outside any kitchen, and leaves room in an i32 for a whole tug.
+const far = 30_000_000 * pixel
+
+pub data Tug { ant: Ant, from: Pose, steps: Step } where -far < from.x < far, -far < from.y < far
 
 pub fn tug(kitchen: Kitchen, ant: Ant, from: Pose) -> Tug {
   claim result.ant == ant and result.from == from
@@ -44,6 +48,7 @@ pub fn Tug.pose_at(self, step: Step) -> Pose {
   claim is_slid(result.y - @from.y, way_faced.y, step)
   claim result.angle == turned(@from.angle, @ant.spin() * step)
   claim if step == 0 { result == @from }
+  claim never panics
 
   way = direction(@ant.heading(@from.angle))
   proof rounding_is_slight(way.x, way_faced.x, step)
@@ -70,16 +75,17 @@ pub fn Tug.end(self) -> Pose { @pose_at(@steps) }
 
 pub fn Tug.was_stopped(self) -> Bool { @steps < steps_in_tug }
 
-// This is a million pixels, which is well outside any kitchen.
-const far = 1_000_000 * pixel
+// A slide of at most 2 pixels along each axis, and a turn of at most 1.25 degrees either way.
+pub spec fn is_small_step(here: Pose, next: Pose) -> Bool {
+  turn = (next.angle - here.angle).abs()
+  crumbs.is_near(here, next) and min(turn, full_turn - turn) <= 5
+}
 
-// The cracker can't hop over a wall between two steps, because a step is tiny beside the cracker.
+// A step is tiny beside the cracker, which is why it can't hop over a wall.
 pub proof fn steps_are_small(pulled: Tug, step: Step) {
   require step < steps_in_tug
-  require -far < pulled.from.x < far, -far < pulled.from.y < far
 
   spec (here, next) = (pulled.pose_at(step), pulled.pose_at(step + 1))
-  claim pulled.pose_at(0) == pulled.from
-  claim (next.x - here.x).abs() <= step_length and (next.y - here.y).abs() <= step_length
-  claim next.angle == turned(here.angle, pulled.ant.spin()) and pulled.ant.spin().abs() <= 5
+  claim is_small_step(here, next)
+  claim next.angle == turned(here.angle, pulled.ant.spin())
 }
