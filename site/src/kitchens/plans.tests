@@ -40,3 +40,14 @@ test "a mirror swaps left and right" {
   expect all[0].mirrored().nest.x == 150
   expect all.all(it => it.mirrored().mirrored() == it)
 }
+
+// The proof keeps the center from hopping a wall. A corner of the cracker swings further in a step,
+// but still under 5 pixels.
+test "every wall is much thicker than any part of the cracker moves in a step" {
+  for thing in (all + all.map(it => it.mirrored())).flat_map(it => it.things) {
+    expect match thing.wall {
+      :block(it) => min(it.right - it.left, it.bottom - it.top) >= 14
+      :disc(it) => 2 * it.radius >= 14
+    }
+  }
+}
