@@ -25,11 +25,23 @@ pub fn played(tab: BrowserTab) -> List<Text> {
   tab.texts(css(".played li")).map(it => it.replace(" ", "").lower_ascii())
 }
 
+// A canvas that's read by the kitchen's own pixels.
+pub type Canvas { tab: BrowserTab, id: Text, scale: F64 }
+
+pub fn Canvas.new(tab: BrowserTab, id: Str) -> Canvas {
+  Canvas { tab, id, scale: tab.bounding_box(css(id)).width / 900.0 }
+}
+
+pub fn Canvas.at(self, x: F64, y: F64) -> TestColor {
+  @tab.color_at(css(@id), x * @scale, y * @scale)
+}
+
 // The color that a canvas has at a point of the kitchen.
 pub fn color_at(tab: BrowserTab, canvas: Str, x: F64, y: F64) -> TestColor {
-  scale = tab.bounding_box(css(canvas)).width / 900.0
-  tab.color_at(css(canvas), x * scale, y * scale)
+  Canvas(tab, canvas).at(x, y)
 }
+
+pub fn hex(color: TestColor) -> Text { color.r.hex(2) + color.g.hex(2) + color.b.hex(2) }
 
 // Whether the cracker is painted with its center here, lying level.
 pub fn shows_cracker_at(tab: BrowserTab, x: F64, y: F64) -> Bool {

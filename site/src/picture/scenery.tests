@@ -1,9 +1,9 @@
 // No proof covers what's painted, so these read the canvases back in each floor plan, both ways
 // round. Later kitchens repeat those 16.
 import math { tau }
-import test_tabs { BrowserTab, TestColor, css }
+import test_tabs { TestColor }
 import ../kitchens/published { published }
-import ../player { open_kitchen }
+import ../player { Canvas, hex, open_kitchen }
 import ../rules/cracker { Wall }
 import ../rules/kitchen { Kitchen }
 
@@ -28,8 +28,6 @@ table rim_colors(look: Look) -> List<Text> {
   :orange    => ["ee8418"]
   :pie       => ["b9772f"]
 }
-
-fn hex(color: TestColor) -> Text { color.r.hex(2) + color.g.hex(2) + color.b.hex(2) }
 
 // The tiles and their grout are a pale green-gray, even in a shadow, and nothing else is.
 fn is_floor(color: TestColor) -> Bool {
@@ -89,14 +87,6 @@ fn is_bare(kitchen: Kitchen, x: F64, y: F64) -> Bool {
     and distance(x, y, :disc(kitchen.nest)) > 34.0
     and kitchen.things.all(it => distance(x, y, it.wall) > margin - 0.01)
 }
-
-data Canvas { tab: BrowserTab, id: Text, scale: F64 }
-
-fn Canvas.new(tab: BrowserTab, id: Str) -> Canvas {
-  Canvas { tab, id, scale: tab.bounding_box(css(id)).width / 900.0 }
-}
-
-fn Canvas.at(self, x: F64, y: F64) -> TestColor { @tab.color_at(css(@id), x * @scale, y * @scale) }
 
 test "every wall and nest is painted where the rules have it, and the rest is bare floor" {
   set_time_limit(240s)

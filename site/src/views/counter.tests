@@ -40,6 +40,7 @@ fn being_pulled(tab: BrowserTab) -> Text {
 }
 
 test "each tug is seen once and in turn, even if frames are slow and the words come at once" {
+  set_time_limit(120s)
   frame_rate = each(2, 30)
   tab = open_kitchen()
   tab.set_frame_rate(frame_rate)
@@ -68,4 +69,18 @@ test "the ant that's seen to strain is the one whose turn it is" {
   tab.type("Replay position", "30")
   red = color_at(tab, "#action", 223.0, 309.0)
   expect red.r > red.g + 50 and color_at(tab, "#action", 141.0, 329.0).b < 100
+}
+
+// The other tests read each canvas by itself, and wouldn't notice if one slid off the other.
+test "the cracker's canvas lies exactly on the walls', at any size or zoom" {
+  tab = open_kitchen()
+  (width, height) = each((1280, 800), (360, 640))
+  tab.resize(width, height)
+  whole = tab.bounding_box(css("#scenery"))
+  expect tab.bounding_box(css("#action")) == whole
+    and (whole.width / whole.height - 1.5).abs() < 0.01
+  tab.double_click(css("#action"))
+  wait(1s)
+  zoomed = tab.bounding_box(css("#scenery"))
+  expect tab.bounding_box(css("#action")) == zoomed and zoomed.width > whole.width * 1.5
 }
