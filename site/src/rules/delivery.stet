@@ -35,6 +35,13 @@ pub fn Delivery.is_home(self) -> Bool {
 pub fn Delivery.words(self) -> List<Text> { @hauls.map(it => it.letters) }
 
 pub fn Delivery.refusal_of(self, word: Str) -> Refusal? {
+  // A listed word is never turned away while some ant would pull, and there's still a way to go.
+  spec is_worn = any letter in word.bytes {
+    any member in @kitchen.crew { member.letter == letter }
+  }
+
+  claim (result is none) == (not @is_home() and words.is_listed(word) and is_worn)
+
   if @is_home() { return :already_home }
   if not words.is_listed(word) { return :not_listed }
   if word.bytes.all(letter => @kitchen.wearer(letter) is none) { return :nobody_pulls }
@@ -44,6 +51,7 @@ pub fn Delivery.refusal_of(self, word: Str) -> Refusal? {
 pub fn Delivery.play(edit self, word: Str) {
   claim fails == (old @refusal_of(word) is not none)
   claim if fails { identical(self, old self) } else { @words() == old @words() + [word] }
+  claim if succeeds { @hauls[..@hauls.size - 1] == old @hauls }
   claim @kitchen == old @kitchen
 
   if @refusal_of(word) is some(refusal) { fail refusal }
@@ -59,10 +67,15 @@ pub fn Delivery.undo(edit self) {
 
 // Plays the words in order, and stops at the first that's refused.
 pub fn Delivery.of(kitchen: Kitchen, played: [Text]) -> Delivery {
+  spec count = result.hauls.size
   claim result.kitchen == kitchen
+  claim count <= played.size and result.words() == played[..count]
+  claim if count < played.size { result.refusal_of(played[count]) is not none }
 
   var delivery = Delivery(kitchen)
-  for word in played {
+  for done, word in played {
+    invariant delivery.hauls.size == done and delivery.words() == played[..done]
+
     delivery.play(word) catch _ { break }
   }
 

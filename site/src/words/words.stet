@@ -7,8 +7,11 @@ const doubling_verbs: Str = embed "doubling_verbs.txt"
 const adjectives: Str = embed "adjectives.txt"
 const others: Str = embed "others.txt"
 
-// Every word is in small letters, and they are in alphabetical order.
-pub const all: List<Text> = every_form()
+// The build checks the order, which looking a word up relies on.
+type Alphabetical = List<Text> where every i in 1..it.size { it[i - 1] < it[i] }
+
+// Every word is in small letters.
+pub const all: Alphabetical = every_form()
 
 pub const longest = 12
 
@@ -35,7 +38,11 @@ fn every_form() -> List<Text> {
   found
 }
 
-pub fn is_listed(word: Str) -> Bool { first_from(word) is some(found) and found == word }
+pub fn is_listed(word: Str) -> Bool {
+  claim result == any listed in all { listed == word }
+
+  first_from(word) is some(found) and found == word
+}
 
 // Whether some word on the list begins with these letters.
 pub fn can_begin(letters: Str) -> Bool {
