@@ -1,17 +1,15 @@
 // The kitchen that's being played, and what the player can do in it.
 import router
 import worker
-import ../kitchens/progress { Stars, stars_for }
-import ../kitchens/puzzle { Number, Puzzle, scout }
-import ../rules/delivery { Delivery }
+import ../kitchens/attempt { Attempt }
+import ../kitchens/puzzle { Number, scout }
 import ./draft
 import ./playback
 import ./saved
 
 const cheering_time = 1.8s
 
-pub data Game { puzzle: Puzzle, delivery: Delivery, had_hint: Bool = false }
-pub type Stage = scouting | impassable | ready(Game)
+pub type Stage = scouting | impassable | ready(Attempt)
 pub type Replayed = player | scouts
 
 // It's read just once, so that playing in another tab doesn't change this one's kitchen.
@@ -19,14 +17,12 @@ var resumed = saved.last_played()
 
 pub live number: Number = number_in_address() else @resumed
 pub var stage = Stage.scouting
-pub live current: Game? = if @stage is :ready(game) { game } else { none }
+pub live current: Attempt? = if @stage is :ready(game) { game } else { none }
 
 // The cracker has been seen to reach the nest, and so the page offers the replay.
 pub var has_arrived = false
 pub var replayed = Replayed.player
 pub live is_cheering = @has_arrived and celebrate.running
-
-pub fn Game.stars(self) -> Stars { stars_for(@delivery.hauls.size, @puzzle.par(), @had_hint) }
 
 fn number_in_address() -> Number? { Number.of(try (try router.query("kitchen")).to_int()) }
 
@@ -47,10 +43,10 @@ task open_kitchen {
   }
 
   record = saved.record_of(wanted)
-  begun = Delivery.of(found.kitchen(), record.words)
-  playback.cut_to_end(begun)
-  @stage = :ready(Game { puzzle: found, delivery: begun, had_hint: record.had_hint })
-  @has_arrived = begun.is_home()
+  begun = Attempt.resume(found, record.words, record.had_hint)
+  playback.cut_to_end(begun.delivery)
+  @stage = :ready(begun)
+  @has_arrived = begun.delivery.is_home()
   saved.note_visit(wanted)
 }
 
@@ -59,18 +55,17 @@ pub fn play(word: Str) { change(it => it.play(word)) }
 pub fn undo() { change(it => it.undo()) }
 
 pub fn start_over() {
-  if edit @stage is :ready(game) { game.had_hint = false }
   draft.set("")
-  change(it => it = Delivery(it.kitchen))
+  change(it => it.start_over())
 }
 
 pub fn note_hint() {
-  if edit @stage is :ready(game) { game.had_hint = true }
+  if edit @stage is :ready(game) { game.note_hint() }
   save()
 }
 
-fn change<E>(make_change: fn(edit Delivery) fails E) fails E {
-  if edit @stage is :ready(game) { make_change(edit game.delivery) }
+fn change<E>(make_change: fn(edit Attempt) fails E) fails E {
+  if edit @stage is :ready(game) { make_change(edit game) }
 
   delivery = @current?.delivery else return
   if @has_arrived { playback.cut_to_end(delivery) } else { playback.follow(delivery) }

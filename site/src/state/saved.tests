@@ -52,6 +52,16 @@ test "a hint costs two stars, even after a reload, until the player starts over"
   expect tab.is_visible(role(:img, "2 of 3 stars")) and tab.is_visible("The scouts took 1 fewer.")
 }
 
+test "undoing a hinted word doesn't forgive the hint" {
+  tab = open_kitchen()
+  tab.click("Hint")
+  tab.press("enter")
+  expect played(tab) == ["sass"]
+  tab.click("Undo")
+  get_home(tab)
+  expect tab.is_visible(role(:img, "1 of 3 stars"))
+}
+
 test "saved words that the rules refuse are dropped" {
   tab = open_blank_tab()
   tab.store(:local, "progress", `{"last_played":1,"records":[[1,{"words":["so","sssssss","so"]}]]}`)

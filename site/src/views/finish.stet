@@ -1,11 +1,12 @@
 // What the panel shows once the cracker is home: the result, and the controls of the replay.
 import icons { Icon }
+import ../kitchens/attempt { Attempt }
 import ../kitchens/puzzle { last_number }
-import ../state/game { Game }
+import ../state/game
 import ../state/playback
 import ./stars { Stars }
 
-pub view Finish(current: Game) {
+pub view Finish(current: Attempt) {
   live is_rolling = not (playback.is_paused or playback.is_at_end)
 
   <section class="finish">

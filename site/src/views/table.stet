@@ -1,9 +1,10 @@
 // The screen on which a kitchen is played: the picture, and the panel beside it.
 import icons { Icon }
 import widgets/dialog
+import ../kitchens/attempt { Attempt }
 import ../rules/delivery { Delivery }
 import ../state/draft
-import ../state/game { Game }
+import ../state/game
 import ../state/hints
 import ./counter { Counter }
 import ./entry { Entry }
@@ -14,7 +15,7 @@ import ./keys { Keys }
 // Losing up to this many words isn't worth a question.
 const few_words = 3
 
-pub view Table(current: Game) {
+pub view Table(current: Attempt) {
   live word_count = current.delivery.hauls.size
 
   <main class="table">
