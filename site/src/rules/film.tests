@@ -20,12 +20,7 @@ test "a stopped ant strains until its time is up" {
   expect frame(delivery, 79).pose == Pose.at(240, 100)
 }
 
-test "the cracker never jumps, or crosses the wall, whatever is played" (picks: List<u16>) {
-  var delivery = Delivery(hallway())
-  for pick in picks {
-    delivery.play(words.all[pick % words.all.size]) catch _ {}
-  }
-
+fn expect_no_jumps(delivery: Delivery) {
   for number in 0..length(delivery) {
     (here, next) = (frame(delivery, number).pose, frame(delivery, number + 1).pose)
     expect (next.x - here.x).abs() <= 2 * pixel and (next.y - here.y).abs() <= 2 * pixel
@@ -33,4 +28,19 @@ test "the cracker never jumps, or crosses the wall, whatever is played" (picks: 
     // The wall ends 900 pixels up and down, and enough words can take the cracker round it.
     if (here.x < 300 * pixel) != (next.x < 300 * pixel) { expect next.y.abs() > 900 * pixel }
   }
+}
+
+test "the cracker never jumps, or crosses the wall, whatever is played" (picks: List<u16>) {
+  var delivery = Delivery(hallway())
+  for pick in picks {
+    delivery.play(words.all[pick % words.all.size]) catch _ {}
+  }
+
+  expect_no_jumps(delivery)
+}
+
+test "it can go round the end of the wall" {
+  delivery = Delivery.of(hallway(), List.filled(7, Text("sass")) + ["tee", "tee", "tee"])
+  expect delivery.pose() == Pose.at(340, 940)
+  expect_no_jumps(delivery)
 }
