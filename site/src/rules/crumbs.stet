@@ -177,6 +177,8 @@ proof fn gaps_bound_distance(c: Int, s: Int, x: Int, y: Int, ahead: Int, beside:
   claim squared(ahead) + squared(beside) <= squared(x) + squared(y)
 
   (along, across) = ((x * c + y * s).abs(), (y * c - x * s).abs())
+
+  // Each gap is within the distance along its axis, and so its square is too.
   product_grows(ahead * unit, ahead * unit, along, along)
   product_grows(beside * unit, beside * unit, across, across)
 

@@ -17,6 +17,7 @@ pub fn haul(kitchen: Kitchen, from: Pose, letters: Str) -> Haul {
   for letter in letters.bytes {
     invariant every it in tugs { it.follows_rules(kitchen) }
 
+    // A tug ends only where there's room, so the next one starts with room.
     invariant if kitchen.has_room_for(from) {
       kitchen.has_room_for(pose) and every it in tugs { kitchen.has_room_for(it.from) }
     }

@@ -84,13 +84,7 @@ pub proof fn never_jumps(delivery: Delivery, number: Size, following: Size) {
       prove next.pull is some(same) and same.tug == pull.tug and same.step == pull.step + 1
     }
 
-    if pull.step < pull.tug.steps {
-      prove here.pose == pull.tug.pose_at(pull.step)
-        and next.pose == pull.tug.pose_at(pull.step + 1)
-      tug.steps_are_small(pull.tug, pull.step)
-    } else {
-      prove next.pose == here.pose
-    }
+    if pull.step < pull.tug.steps { tug.steps_are_small(pull.tug, pull.step) }
   }
 }
 

@@ -68,7 +68,7 @@ spec fn is_slid(moved: Int, bearing: Int, step: Step) -> Bool {
 
 proof fn rounding_is_slight(way: Ratio, bearing: Int, step: Step) {
   require (way * finer - bearing).abs() <= 2 * finer
-  claim is_slid(way * step * step_length / unit, bearing, step) by { cases step }
+  claim is_slid(way * step * step_length / unit, bearing, step)
 }
 
 pub fn Tug.end(self) -> Pose { @pose_at(@steps) }
