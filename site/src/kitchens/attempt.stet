@@ -13,10 +13,20 @@ pub type Attempt {
   claim @delivery.kitchen == @puzzle.route.kitchen
 
 pub fn Attempt.resume(take puzzle: Puzzle, played: [Text], had_hint: Bool) -> Attempt {
+  claim result.delivery == Delivery.of(result.puzzle.route.kitchen, played)
+    and result.had_hint == had_hint
+
   Attempt { delivery: Delivery.of(puzzle.kitchen(), played), puzzle, had_hint }
 }
 
 pub fn Attempt.play(edit self, word: Str) {
+  claim fails == (old @delivery.refusal_of(word) is not none)
+  claim if fails {
+    identical(self, old self)
+  } else {
+    @delivery.words() == old @delivery.words() + [word]
+  }
+
   claim @had_hint == old @had_hint
 
   @delivery.play(word)
@@ -24,6 +34,7 @@ pub fn Attempt.play(edit self, word: Str) {
 
 // Taking back the hinted word doesn't take back the hint.
 pub fn Attempt.undo(edit self) {
+  claim @delivery.hauls == old @delivery.hauls[..max(@delivery.hauls.size - 1, 0)]
   claim @had_hint == old @had_hint
 
   @delivery.undo()
