@@ -89,3 +89,13 @@ test "two tabs play different kitchens at once, and neither loses the other's wo
   wait_for_scouts(second)
   expect played(first) == ["us"] and played(second) == ["so", "toss"]
 }
+
+test "a tab that was left open doesn't wipe the words that another has played in its kitchen" {
+  left_open = open_kitchen()
+  busy = open_kitchen()
+  play(busy, ["so", "it", "so", "it", "toss"])
+  left_open.click("Hint")
+  busy.reload()
+  wait_for_scouts(busy)
+  expect played(busy) == ["so", "it", "so", "it", "toss"]
+}
