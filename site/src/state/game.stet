@@ -60,22 +60,24 @@ pub fn start_over() {
 }
 
 pub fn note_hint() {
+  seen = @current else return
   if edit @stage is :ready(game) { game.note_hint() }
-  save()
+  save(seen)
 }
 
 fn change<E>(make_change: fn(edit Attempt) fails E) fails E {
+  seen = @current else return
   if edit @stage is :ready(game) { make_change(edit game) }
 
   delivery = @current?.delivery else return
   if @has_arrived { playback.cut_to_end(delivery) } else { playback.follow(delivery) }
   leave_replay()
-  save()
+  save(seen)
   if delivery.is_home() { celebrate() }
 }
 
-fn save() {
-  if @current is some(game) { saved.keep(game) }
+fn save(seen: Attempt) {
+  if @current is some(game) { _ = saved.keep(seen, game) }
 }
 
 // Waits for the picture to catch up, lets the ants cheer, and then replays the whole delivery.

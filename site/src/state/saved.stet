@@ -4,6 +4,7 @@ import storage
 import ../kitchens/attempt { Attempt }
 import ../kitchens/progress { Progress, Record }
 import ../kitchens/puzzle { Number }
+import ../kitchens/saving
 
 live slot = storage.slot("progress", Progress {})
 
@@ -13,11 +14,6 @@ pub fn last_played() -> Number { @slot.value.last_played }
 
 pub fn note_visit(number: Number) { @slot.change(it => it.last_played = number) }
 
-pub fn keep(current: Attempt) {
-  @slot.change(it => {
-    edit record = it.records.get_or_insert(current.puzzle.number, Record {})
-    record.words = current.delivery.words()
-    record.had_hint = current.had_hint
-    if current.delivery.is_home() { record.note_arrival(record.words.size, current.stars()) }
-  })
+pub fn keep(seen: Attempt, now: Attempt) -> Bool {
+  @slot.change(it => saving.keep(edit it, seen, now))
 }

@@ -1,0 +1,34 @@
+// How an attempt goes into the player's progress, which all the browser's tabs share.
+import ../rules/delivery { Delivery }
+import ./attempt { Attempt }
+import ./progress { Progress, Record }
+
+// Saves a move, which took the player from `seen` to `now`. Returns whether it was saved.
+pub fn keep(edit progress: Progress, seen: Attempt, now: Attempt) -> Bool {
+  spec number = seen.puzzle.number
+
+  // The only game that's ever saved over is the one that the player was looking at.
+  claim result
+    == (not (old progress).records.has(number) or holds((old progress).record_of(number), seen))
+  claim if not result { identical(progress, old progress) }
+  claim if result {
+    progress.record_of(number).words == now.delivery.words()
+      and progress.record_of(number).had_hint == now.had_hint
+  }
+
+  claim every other: Int {
+    other == number or progress.records.get(other) == (old progress).records.get(other)
+  }
+
+  edit record = progress.records.get_or_insert(seen.puzzle.number, Record {})
+  record.words = now.delivery.words()
+  record.had_hint = now.had_hint
+  if now.delivery.is_home() { record.note_arrival(record.words.size, now.stars()) }
+  true
+}
+
+// Whether opening the record would give this very game.
+spec fn holds(record: Record, game: Attempt) -> Bool {
+  Delivery.of(game.delivery.kitchen, record.words) == game.delivery
+    and record.had_hint == game.had_hint
+}
