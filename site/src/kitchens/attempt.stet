@@ -15,6 +15,7 @@ pub type Attempt {
 pub fn Attempt.resume(take puzzle: Puzzle, played: [Text], had_hint: Bool) -> Attempt {
   claim result.delivery == Delivery.of(result.puzzle.route.kitchen, played)
     and result.had_hint == had_hint
+  claim result.puzzle == old puzzle
 
   Attempt { delivery: Delivery.of(puzzle.kitchen(), played), puzzle, had_hint }
 }

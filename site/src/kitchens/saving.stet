@@ -20,11 +20,21 @@ pub fn keep(edit progress: Progress, seen: Attempt, now: Attempt) -> Bool {
     other == number or progress.records.get(other) == (old progress).records.get(other)
   }
 
+  if newer_than(progress, seen) is not none { return false }
   edit record = progress.records.get_or_insert(seen.puzzle.number, Record {})
   record.words = now.delivery.words()
   record.had_hint = now.had_hint
   if now.delivery.is_home() { record.note_arrival(record.words.size, now.stars()) }
   true
+}
+
+// The game that's saved for this one's kitchen, if another tab has made it a different game.
+pub fn newer_than(progress: Progress, seen: Attempt) -> Attempt? {
+  claim if result is some(newer) { holds(progress.record_of(seen.puzzle.number), newer) }
+
+  record = try progress.records.get(seen.puzzle.number)
+  kept = Attempt.resume(seen.puzzle, record.words, record.had_hint)
+  if kept.delivery == seen.delivery and kept.had_hint == seen.had_hint { none } else { kept }
 }
 
 // Whether opening the record would give this very game.

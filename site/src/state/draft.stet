@@ -29,10 +29,10 @@ pub fn add(letter: Str) {
 
 pub fn submit() {
   if @letters.is_empty() { return }
-  game.play(@letters) catch _ {
+  was_played = game.play(@letters) catch _ {
     @was_refused = true
     return
   }
 
-  set("")
+  if was_played { set("") }
 }

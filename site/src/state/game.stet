@@ -43,41 +43,52 @@ task open_kitchen {
   }
 
   record = saved.record_of(wanted)
-  begun = Attempt.resume(found, record.words, record.had_hint)
-  playback.cut_to_end(begun.delivery)
-  @stage = :ready(begun)
-  @has_arrived = begun.delivery.is_home()
+  show(Attempt.resume(found, record.words, record.had_hint))
   saved.note_visit(wanted)
 }
 
-pub fn play(word: Str) { change(it => it.play(word)) }
+// Another tab may be playing the same kitchen.
+pub fn catch_up() {
+  if @current is some(seen) and saved.newer_than(seen) is some(newer) { show(newer) }
+}
 
-pub fn undo() { change(it => it.undo()) }
+fn show(resuming: Attempt) {
+  leave_replay()
+  playback.cut_to_end(resuming.delivery)
+  @stage = :ready(resuming)
+  @has_arrived = resuming.delivery.is_home()
+}
+
+pub fn play(word: Str) -> Bool { change(it => it.play(word)) }
+
+pub fn undo() { _ = change(it => it.undo()) }
 
 pub fn start_over() {
   draft.set("")
-  change(it => it.start_over())
+  _ = change(it => it.start_over())
 }
 
-pub fn note_hint() {
-  seen = @current else return
-  if edit @stage is :ready(game) { game.note_hint() }
-  save(seen)
-}
+pub fn note_hint() -> Bool { make_move(it => it.note_hint()) }
 
-fn change<E>(make_change: fn(edit Attempt) fails E) fails E {
-  seen = @current else return
-  if edit @stage is :ready(game) { make_change(edit game) }
+fn change<E>(move: fn(edit Attempt) fails E) -> Bool fails E {
+  if not make_move(move) { return false }
 
-  delivery = @current?.delivery else return
+  delivery = @current?.delivery else panic("a move was just made")
   if @has_arrived { playback.cut_to_end(delivery) } else { playback.follow(delivery) }
   leave_replay()
-  save(seen)
   if delivery.is_home() { celebrate() }
+  true
 }
 
-fn save(seen: Attempt) {
-  if @current is some(game) { _ = saved.keep(seen, game) }
+// Returns whether the move was made. A tab that was asleep may not have heard of another's moves,
+// and then it shows those instead.
+fn make_move<E>(move: fn(edit Attempt) fails E) -> Bool fails E {
+  seen = @current else return false
+  var now = seen
+  move(edit now)
+  is_kept = saved.keep(seen, now)
+  if is_kept { @stage = :ready(now) } else { catch_up() }
+  is_kept
 }
 
 // Waits for the picture to catch up, lets the ants cheer, and then replays the whole delivery.

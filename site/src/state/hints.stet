@@ -34,7 +34,7 @@ pub action ask() {
 }
 
 fn offer(word: Str) {
-  game.note_hint()
+  if not game.note_hint() { return }
   draft.set(word)
   Window.focus("word")
 }

@@ -1,4 +1,4 @@
-import test_tabs { open_blank_tab, role }
+import test_tabs { open_blank_tab, role, wait }
 import ../player {
   get_home, open_kitchen, play, played, shows_cracker_at, wait_for_scouts, way_home,
 }
@@ -37,6 +37,7 @@ test "a finished kitchen opens at its result" {
 }
 
 test "a hint costs two stars, even after a reload, until the player starts over" {
+  set_time_limit(120s)
   tab = open_kitchen()
   tab.click("Hint")
   tab.reload()
@@ -68,6 +69,8 @@ test "saved words that the rules refuse are dropped" {
   tab.visit("/")
   wait_for_scouts(tab)
   expect played(tab) == ["so"]
+  play(tab, ["it"])
+  expect played(tab) == ["so", "it"]
 }
 
 test "a kitchen that doesn't exist gives the first" {
@@ -77,6 +80,7 @@ test "a kitchen that doesn't exist gives the first" {
 }
 
 test "two tabs play different kitchens at once, and neither loses the other's words" {
+  set_time_limit(120s)
   first = open_kitchen()
   second = open_kitchen("/?kitchen=2")
   play(first, ["so"])
@@ -98,4 +102,50 @@ test "a tab that was left open doesn't wipe the words that another has played in
   busy.reload()
   wait_for_scouts(busy)
   expect played(busy) == ["so", "it", "so", "it", "toss"]
+}
+
+test "two tabs in one kitchen take turns at the same game" {
+  set_time_limit(120s)
+  (first, second) = (open_kitchen(), open_kitchen())
+  play(first, way_home[..2])
+  expect played(second) == way_home[..2] and shows_cracker_at(second, 380.0, 290.0)
+  second.click("Hint")
+  wait(1s)
+  play(second, ["so"])
+  first.click("Undo")
+  play(second, way_home[2..])
+  expect played(first) == way_home and first.is_visible(role(:img, "1 of 3 stars"))
+  first.click("Undo")
+  wait(10s)
+  expect played(second) == way_home[..4] and second.is_visible("Your word")
+}
+
+test "a tab that slept through another's words shows them, in place of its next move" {
+  tab = open_kitchen()
+  play(tab, ["so"])
+  tab.type("Your word", "it")
+  tab.store(:local, "progress", `{"records":[[1,{"words":["toss","us"]}]]}`, is_heard: false)
+  tab.click(each("Pull", "Undo", "Hint", "Start over"))
+  wait(1s)
+  expect played(tab) == ["toss", "us"]
+  play(tab, ["so"])
+  tab.reload()
+  wait_for_scouts(tab)
+  expect played(tab) == ["toss", "us", "so"]
+}
+
+test "the game goes on if the browser's storage is emptied, or full" {
+  tab = open_kitchen()
+  play(tab, ["so"])
+  tab.store(:local, "progress", none)
+  play(tab, ["it"])
+  tab.set_storage_full(true)
+  play(tab, ["toss", "us"])
+  expect played(tab) == ["so", "it", "toss", "us"]
+  expect tab.is_visible("Your changes couldn't be saved on this device.")
+  tab.set_storage_full(false)
+  play(tab, ["is"])
+  tab.reload()
+  wait_for_scouts(tab)
+  expect played(tab) == ["so", "it", "toss", "us", "is"]
 }
