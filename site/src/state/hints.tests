@@ -62,3 +62,12 @@ test "Start over forgives a hint, even one that was never played" {
   tab.click("Start over")
   expect tab.is_disabled("Start over") and tab.value("Your word") == ""
 }
+
+test "a hint after Start over is the scouts' word, and not the player's own false start" {
+  tab = open_kitchen()
+  play(tab, ["banana", "idiom", "acid"])
+  take_hint(tab)
+  tab.click("Start over")
+  take_hint(tab)
+  expect tab.value("Your word") == "sass"
+}
