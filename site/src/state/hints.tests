@@ -1,5 +1,8 @@
+import random
 import test_tabs { BrowserTab, becomes_true, wait }
+import ../kitchens/published { published }
 import ../player { open_kitchen, play, played }
+import ../words/words
 
 with test_tabs
 
@@ -70,4 +73,34 @@ test "a hint after Start over is the scouts' word, and not the player's own fals
   tab.click("Start over")
   take_hint(tab)
   expect tab.value("Your word") == "sass"
+}
+
+test "a hint is what the scouts would play from here, whatever has been taken back" {
+  set_time_limit(300s)
+  known = published(1)
+  var rng = random.new(each(1..=3))
+  tab = open_kitchen()
+  var delivery = Delivery(known.kitchen)
+  for _ in 0..3 {
+    // The player wanders off, asks the way, and then goes back to before asking.
+    wandered = 1 + rng.below(3)
+    goal = delivery.hauls.size + wandered
+    while delivery.hauls.size < goal {
+      word = words.all[rng.below(words.all.size)]
+      delivery.play(word) catch _ { continue }
+      play(tab, [word])
+    }
+
+    take_hint(tab)
+    tab.press("escape")
+    for _ in 0..=rng.below(wandered) {
+      tab.click("Undo")
+      delivery.undo()
+    }
+
+    take_hint(tab)
+    count = delivery.hauls.size
+    way = if count == 0 { known.way_home } else { search.finish(delivery)?.words() else [] }
+    expect tab.value("Your word") == way[count]
+  }
 }
