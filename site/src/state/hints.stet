@@ -5,9 +5,12 @@ import ../scouts/search
 import ./draft
 import ./game
 
+// A way home. Its first `from` words are the player's, and only the rest are the scouts'.
+data Advice { route: Delivery, from: Size }
+
 // The way home that the scouts last found. They keep to it while the player does, so that taking
 // hint after hint can't lead in a circle.
-var advice: Delivery? = none
+var advice: Advice? = none
 
 // The delivery from which the scouts last found no way on.
 var dead_end: Delivery? = none
@@ -19,15 +22,16 @@ pub action ask() {
 
   current = game.current else return
   asked = current.delivery
-  var word = next_word(current.puzzle.route, asked)
-  if @advice is some(route) { word = next_word(route, asked) else word }
+  var word = next_word(Advice { route: current.puzzle.route, from: 0 }, asked)
+  if @advice is some(earlier) { word = next_word(earlier, asked) else word }
   if word is none {
     typed = draft.typed
-    @advice = await worker.run(() => search.finish(asked)) else search.finish(asked)
+    way = await worker.run(() => search.finish(asked)) else search.finish(asked)
+    @advice = way.map(route => Advice { route, from: asked.hauls.size })
 
     // The player may have gone on while the scouts were looking.
     if game.current?.delivery != some(asked) or draft.typed != typed { return }
-    if @advice is some(route) { word = next_word(route, asked) }
+    if @advice is some(fresh) { word = next_word(fresh, asked) }
   }
 
   if word is some(found) { offer(found) } else { @dead_end = asked }
@@ -39,9 +43,10 @@ fn offer(word: Str) {
   Window.focus("word")
 }
 
-// The route's next word, if the player has kept to it so far.
-fn next_word(route: Delivery, so_far: Delivery) -> Text? {
-  count = so_far.hauls.size
+// The scouts' next word, if the player has kept to their way so far.
+fn next_word(given: Advice, so_far: Delivery) -> Text? {
+  (route, count) = (given.route, so_far.hauls.size)
+  if count < given.from { return none }
   next = try route.hauls.get(count)
   if route.kitchen == so_far.kitchen and route.hauls[..count] == so_far.hauls {
     next.letters
