@@ -1,5 +1,5 @@
 import test_tabs
-import ../player { open_kitchen, play, played }
+import ../player { get_home, open_kitchen, play, played, way_home }
 
 with test_tabs
 
@@ -29,4 +29,12 @@ test "clicking and typing at random breaks nothing" {
   tab = open_kitchen()
   play(tab, ["chess"])
   tab.run_random_steps(60)
+}
+
+test "Start over asks before it erases the words that got the cracker home" {
+  tab = open_kitchen()
+  get_home(tab)
+  tab.click("Start over")
+  tab.press("escape")
+  expect played(tab) == way_home and tab.is_visible("Home in 5 words!")
 }
