@@ -38,3 +38,15 @@ test "Start over asks before it erases the words that got the cracker home" {
   tab.press("escape")
   expect played(tab) == way_home and tab.is_visible("Home in 5 words!")
 }
+
+test "at any point in a game, one click takes back three words at most" {
+  set_time_limit(120s)
+  tab = open_kitchen()
+  for count in 1..=way_home.size {
+    play(tab, way_home[played(tab).size..count])
+    tab.click("Start over")
+    expect tab.is_visible("Take back all {count} words?") == (count > 3)
+    tab.press("escape")
+    expect played(tab).size == if count > 3 { count } else { 0 }
+  }
+}
