@@ -47,6 +47,7 @@ test "a hint costs two stars, even after a reload, until the player starts over"
   wait_for_scouts(tab)
   expect tab.is_visible(role(:img, "1 of 3 stars"))
   tab.click("Start over")
+  tab.click("Take them back")
   play(tab, ["is", "is"] + way_home)
   tab.reload()
   wait_for_scouts(tab)

@@ -7,6 +7,7 @@ test "the chooser keeps the best result, though a later one was worse" {
   tab = open_kitchen()
   get_home(tab)
   tab.click("Start over")
+  tab.click("Take them back")
   play(tab, ["is", "is"] + way_home)
   tab.click("Kitchens")
   expect tab.texts(css(".chooser small")) == ["5 words"]
