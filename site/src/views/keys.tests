@@ -50,3 +50,11 @@ test "a key's round arrow goes the way that its ant turns the cracker" {
   // The clockwise icon's stroke begins at its right edge, and only A turns clockwise.
   expect tab.texts(css(".key:has(small path[d^='M21']) .tile")) == ["A"]
 }
+
+test "a key shows only as much of a turn as a wall leaves room for" {
+  tab = open_kitchen()
+
+  // The center is at (140, 90). After 14 of D's steps, its corner is a pixel from the skirting.
+  play(tab, ["nun", "nun"])
+  expect tab.texts(css(".key small"))[4..] == ["14°", "20°"]
+}
