@@ -1,5 +1,8 @@
 import test_tabs { css }
+import ../kitchens/published { published }
+import ../kitchens/puzzle { last_number }
 import ../player { open_kitchen, play, played }
+import ../rules/delivery { Delivery }
 
 with test_tabs
 
@@ -57,4 +60,21 @@ test "a key shows only as much of a turn as a wall leaves room for" {
   // The center is at (140, 90). After 14 of D's steps, its corner is a pixel from the skirting.
   play(tab, ["nun", "nun"])
   expect tab.texts(css(".key small"))[4..] == ["14°", "20°"]
+}
+
+test "all the way through every kitchen, a key tells what its tug then does" {
+  known = published(each(1..=last_number))
+  for hauled in Delivery.of(known.kitchen, known.way_home).hauls {
+    for member in known.kitchen.crew {
+      next = tug(known.kitchen, member, hauled.from)
+      turn = F64((next.end().angle - next.from.angle + 720).floor_mod(1440) - 720) / 4.0
+      said = describe(next)
+      expect said.contains("wall") == (next.steps < 20)
+      expect said.contains("turning") == (turn != 0.0)
+      if turn != 0.0 {
+        way = if turn > 0.0 { "clockwise" } else { "counterclockwise" }
+        expect said.contains("turning {turn.abs().round().to_fixed(0)}° {way}")
+      }
+    }
+  }
 }
