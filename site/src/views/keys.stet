@@ -1,10 +1,9 @@
 // A key for each ant. It shows what that ant's next tug would do, and types its letter.
 import icons { Icon }
 import ../picture/load { capital, color_of }
-import ../rules/ant { Ant }
 import ../rules/geometry { full_turn }
 import ../rules/kitchen { Kitchen }
-import ../rules/tug { Tug, steps_in_tug, tug }
+import ../rules/tug { Tug, tug }
 import ../state/draft
 
 const compass: List<Text> = [
@@ -42,7 +41,7 @@ view Key(next: Tug, color: Literal) {
         "straight"
       } else {
         <Icon name={if next.ant.spin() > 0 { icons.rotate_cw } else { icons.rotate_ccw }}/>
-        "{turn_of(next.ant)}°"
+        "{turn_of(next)}°"
       }
     </small>
   </button>
@@ -53,11 +52,13 @@ fn describe(next: Tug) -> Text {
   way = compass[(member.heading(cracker_angle) * 8 + full_turn / 2) / full_turn % 8]
   pull = "{capital(member.letter)} pulls {way}"
   if next.steps == 0 { return "{pull}, but a wall blocks it" }
-  if member.spin() == 0 { return pull }
-  "{pull}, turning {turn_of(member)}° {if member.spin() > 0 { "clockwise" } else { "counterclockwise" }}"
+  ending = if next.was_stopped() { ", until a wall stops it" } else { "" }
+  if member.spin() == 0 { return pull + ending }
+  way_round = if member.spin() > 0 { "clockwise" } else { "counterclockwise" }
+  "{pull}, turning {turn_of(next)}° {way_round}{ending}"
 }
 
-// How many degrees a whole tug turns the cracker.
-fn turn_of(member: Ant) -> Int { in_degrees(member.spin().abs() * steps_in_tug) }
+// How many degrees the tug turns the cracker.
+fn turn_of(next: Tug) -> Int { in_degrees(next.ant.spin().abs() * next.steps) }
 
-fn in_degrees(angle: Int) -> Int { angle * 360 / full_turn }
+fn in_degrees(angle: Int) -> Int { (angle * 360 + full_turn / 2) / full_turn }
