@@ -24,16 +24,17 @@ CHECK = """(async () => {
   };
 
   await drawn("#scenery");
-  const canvases = [document.querySelector("#scenery")];
+  document.querySelector("button[aria-label=Kitchens]").click();
+  await drawn("dialog canvas");
   const lost = [];
-  for (const canvas of canvases) {
+  for (const canvas of document.querySelectorAll("canvas")) {
     const before = canvas.toDataURL();
     canvas.dispatchEvent(new Event("contextlost"));
     canvas.getContext("2d").reset();
     if (canvas.toDataURL() == before) throw new Error("a canvas was never painted");
     canvas.dispatchEvent(new Event("contextrestored"));
     for (let tries = 0; tries < 20 && canvas.toDataURL() != before; tries++) await pause(100);
-    if (canvas.toDataURL() != before) lost.push(canvas.id || canvas.parentElement.innerText);
+    if (canvas.toDataURL() != before) lost.push(canvas.id || canvas.parentElement.textContent);
   }
   return lost;
 })()"""
