@@ -10,7 +10,14 @@ import ./discs
 
 const tile_size = 75
 
-pub fn paint(pen: CanvasRenderingContext2D, things: [Thing], nest: Disc) {
+// A browser wipes its canvases if the graphics card is reset, so this paints it again then.
+pub fn keep_painted(canvas: HTMLCanvasElement, take things: List<Thing>, nest: Disc) {
+  pen = canvas.get_context("2d") else return
+  paint(pen, things, nest)
+  canvas.on_contextrestored(_ => paint(pen, things, nest))
+}
+
+fn paint(pen: CanvasRenderingContext2D, things: [Thing], nest: Disc) {
   brush.wipe(pen)
   paint_tiles(pen)
   placed(pen, F64(nest.x), F64(nest.y), 0.0, () => paint_nest(pen, F64(nest.radius)))

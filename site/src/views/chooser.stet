@@ -48,16 +48,16 @@ view Choice(number: Number, on.choose) {
   live record = saved.record_of(number)
 
   <a href="?kitchen={number}" aria-current={number == game.number} on.click={on.choose()}>
-    <canvas width="450" height="300" aria-hidden="true" on.mount={paint(element, @plan)}></canvas>
+    <canvas
+      width="450"
+      height="300"
+      aria-hidden="true"
+      on.mount={scenery.keep_painted(element, @plan.things, @plan.nest)}
+    ></canvas>
     <strong>"{number}. {@plan.name}"</strong>
     <span class="result">
       <Stars count={@record.stars}/>
       if @record.fewest_words is some(count) { <small>{count.with_noun("word", "words")}</small> }
     </span>
   </a>
-}
-
-fn paint(canvas: HTMLCanvasElement, plan: plans.Plan) {
-  pen = canvas.get_context("2d") else return
-  scenery.paint(pen, plan.things, plan.nest)
 }

@@ -20,8 +20,11 @@ const tug_length = steps_in_tug * step_length / pixel
 pub view Counter(kitchen: Kitchen) {
   var pen: CanvasRenderingContext2D? = none
 
+  // How often the browser has wiped the canvas.
+  var resets = 0
+
   task paint_action {
-    restart on @pen, playback.frame, playback.reel, draft.preview
+    restart on @pen, @resets, playback.frame, playback.reel, draft.preview
 
     if (@pen, playback.reel, playback.frame, draft.preview)
         is (some(ready), some(reel), some(frame), some(preview)) {
@@ -37,7 +40,7 @@ pub view Counter(kitchen: Kitchen) {
           width={canvas_width}
           height={canvas_height}
           aria-hidden="true"
-          on.mount={paint_scenery(element, kitchen)}
+          on.mount={scenery.keep_painted(element, kitchen.things, kitchen.nest)}
         ></canvas>
         <canvas
           id="action"
@@ -45,7 +48,10 @@ pub view Counter(kitchen: Kitchen) {
           height={canvas_height}
           role="img"
           aria-label={whereabouts(kitchen, playback.reel?.pose() else kitchen.start)}
-          on.mount={@pen = element.get_context("2d")}
+          on.mount={
+            @pen = element.get_context("2d")
+            element.on_contextrestored(_ => @resets += 1)
+          }
         ></canvas>
         if game.is_cheering { <Cheer nest={kitchen.nest}/> }
       </div>
@@ -92,9 +98,4 @@ fn whereabouts(kitchen: Kitchen, pose: Pose) -> Text {
   (across, down) = (kitchen.nest.x - pose.x / pixel, kitchen.nest.y - pose.y / pixel)
   "From the cracker, the nest is {across.abs()} {if across < 0 { "left" } else { "right" }}"
     + " and {down.abs()} {if down < 0 { "up" } else { "down" }}. A tug is {tug_length}."
-}
-
-fn paint_scenery(canvas: HTMLCanvasElement, kitchen: Kitchen) {
-  pen = canvas.get_context("2d") else return
-  scenery.paint(pen, kitchen.things, kitchen.nest)
 }
