@@ -61,3 +61,11 @@ test "the first kitchen suggests a word, which does what the tip says" {
   tab.click("Pull")
   expect played(tab) == ["chess"] and not tab.has_text(css("#verdict"), "Try chess.")
 }
+
+test "a space before the longest word doesn't cost it its last letter" {
+  tab = open_kitchen()
+  tab.press("space")
+  for letter in "strawberries".chars { tab.press("{letter}") }
+  tab.press("enter")
+  expect played(tab) == ["strawberries"]
+}
