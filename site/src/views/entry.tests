@@ -69,3 +69,15 @@ test "a space before the longest word doesn't cost it its last letter" {
   tab.press("enter")
   expect played(tab) == ["strawberries"]
 }
+
+test "the field takes all of a word of any length, however many spaces came first" {
+  set_time_limit(120s)
+  tab = open_kitchen()
+  for size in 2..=words.longest {
+    word = words.all.first_where(it => it.size == size) else panic("there are words of each length")
+    for _ in 0..size % 5 { tab.press("space") }
+    for letter in word.chars { tab.press("{letter}") }
+    expect tab.name_of(css(".forecast .tiles")) == word
+    tab.press("escape")
+  }
+}
