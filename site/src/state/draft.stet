@@ -16,8 +16,9 @@ pub live preview: Haul? =
 
 pub live is_playable = game.current is some(it) and it.delivery.refusal_of(@letters) is none
 
+// A space at the start would use up a place that a long word needs.
 pub fn set(text: Str) {
-  @typed = text
+  @typed = text.trim_start()
   @was_refused = false
 }
 
