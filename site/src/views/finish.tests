@@ -70,3 +70,11 @@ test "letters that were typed on the way home leave no outline over the replay" 
   wait(6s)
   expect tab.is_visible("Next kitchen") and color_at(tab, "#action", 770.0, 435.0).a == 0
 }
+
+test "a word that was refused on the way home is no longer marked so after Undo" {
+  tab = open_kitchen()
+  play(tab, way_home + ["so"])
+  expect tab.count(css(".refused")) == 1
+  tab.click("Undo")
+  expect tab.is_visible("1 tug. Press Enter to pull.") and tab.count(css(".refused")) == 0
+}
