@@ -1,5 +1,5 @@
 import test_tabs { BrowserTab, css, wait }
-import ../player { color_at, open_kitchen, play, played, shows_cracker_at }
+import ../player { color_at, open_kitchen, play, played, shows_cracker_at, way_home }
 
 with test_tabs
 
@@ -80,4 +80,18 @@ test "the field takes all of a word of any length, however many spaces came firs
     expect tab.name_of(css(".forecast .tiles")) == word
     tab.press("escape")
   }
+}
+
+test "a waiting word is marked as refused just while it would be, however the game goes back" {
+  (word, is_listed) = each(("so", true), ("sss", false))
+  tab = open_kitchen()
+  play(tab, way_home + [word])
+  if each(true, false) {
+    tab.click("Undo")
+  } else {
+    tab.store(:local, "progress", `{"records":[[1,{"words":["chess"]}]]}`)
+  }
+
+  expect tab.value("Your word") == word and played(tab).size < way_home.size
+  expect (tab.count(css(".refused")) == 0) == is_listed
 }
