@@ -28,7 +28,7 @@ pub fn Attempt.play(edit self, word: Str) {
     @delivery.words() == old @delivery.words() + [word]
   }
 
-  claim @had_hint == old @had_hint
+  claim @had_hint == old @had_hint and @puzzle == old @puzzle
 
   @delivery.play(word)
 }
@@ -36,19 +36,23 @@ pub fn Attempt.play(edit self, word: Str) {
 // Taking back the hinted word doesn't take back the hint.
 pub fn Attempt.undo(edit self) {
   claim @delivery.hauls == old @delivery.hauls[..max(@delivery.hauls.size - 1, 0)]
-  claim @had_hint == old @had_hint
+  claim @had_hint == old @had_hint and @puzzle == old @puzzle
 
   @delivery.undo()
 }
 
 pub fn Attempt.start_over(edit self) {
-  claim @delivery.hauls.is_empty() and not @had_hint
+  claim @delivery.hauls.is_empty() and not @had_hint and @puzzle == old @puzzle
 
   @delivery = Delivery(@puzzle.kitchen())
   @had_hint = false
 }
 
-pub fn Attempt.note_hint(edit self) { @had_hint = true }
+pub fn Attempt.note_hint(edit self) {
+  claim @had_hint and @delivery == old @delivery and @puzzle == old @puzzle
+
+  @had_hint = true
+}
 
 // What the attempt earns, once the cracker is home.
 pub fn Attempt.stars(self) -> Stars {

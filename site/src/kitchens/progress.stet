@@ -29,6 +29,10 @@ pub fn Record.note_arrival(edit self, word_count: Int, stars: Stars) {
   claim @stars >= old @stars and @stars >= stars
   claim @fewest_words is some(now) and now <= word_count and now <= (old @fewest_words else now)
 
+  // Nor is the player ever credited with a result that they didn't get.
+  claim @stars == old @stars or @stars == stars
+  claim @fewest_words == old @fewest_words or @fewest_words == some(word_count)
+
   @stars = max(@stars, stars)
   @fewest_words = min(@fewest_words else word_count, word_count)
 }

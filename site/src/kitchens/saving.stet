@@ -6,10 +6,10 @@ import ./progress { Progress, Record }
 // Saves a move, which took the player from `seen` to `now`. Returns whether it was saved.
 pub fn keep(edit progress: Progress, seen: Attempt, now: Attempt) -> Bool {
   spec number = seen.puzzle.number
+  spec before = (old progress).record_of(number)
 
   // The only game that's ever saved over is the one that the player was looking at.
-  claim result
-    == (not (old progress).records.has(number) or holds((old progress).record_of(number), seen))
+  claim result == (not (old progress).records.has(number) or holds(before, seen))
   claim if not result { identical(progress, old progress) }
   claim if result {
     progress.record_of(number).words == now.delivery.words()
@@ -18,6 +18,17 @@ pub fn keep(edit progress: Progress, seen: Attempt, now: Attempt) -> Bool {
 
   claim every other: Int {
     other == number or progress.records.get(other) == (old progress).records.get(other)
+  }
+
+  // The best result changes only by getting home, and then to the better of the two.
+  spec count = now.delivery.hauls.size
+  claim if result and now.delivery.is_home() {
+    progress.record_of(number).stars == max(before.stars, now.stars())
+      and progress.record_of(number).fewest_words
+        == some(min(before.fewest_words else count, count))
+  } else {
+    progress.record_of(number).stars == before.stars
+      and progress.record_of(number).fewest_words == before.fewest_words
   }
 
   if newer_than(progress, seen) is not none { return false }
