@@ -134,3 +134,33 @@ test "so does the film of any other words" (number: Number, begun: u8, picks: Li
 
   _ = watch(delivery)
 }
+
+// How far the rim would cut into a wall, if the cracker moved evenly from each frame to the next.
+fn deepest_graze(delivery: Delivery) -> F64 {
+  var deepest = 0.0
+  for number in 0..film.length(delivery) {
+    here = place_of(film.frame(delivery, number).pose)
+    next = place_of(film.frame(delivery, number + 1).pose)
+    if room_at(here, delivery) > 4.0 { continue }
+    for eighths in 1..8 {
+      share = F64(eighths) / 8.0
+      between = Place {
+        x: here.x + (next.x - here.x) * share,
+        y: here.y + (next.y - here.y) * share,
+        angle: here.angle + (next.angle - here.angle).sin().asin() * share,
+      }
+
+      deepest = max(deepest, -room_at(between, delivery))
+    }
+  }
+
+  deepest
+}
+
+// The proofs follow only the center between two frames. README.md asks whether that's enough.
+test "between frames, the scouts' cracker grazes a corner in two kitchens, by under a pixel" {
+  number = each(1..=last_number)
+  known = published(number)
+  depth = deepest_graze(Delivery.of(known.kitchen, known.way_home))
+  expect (depth > rounding) == (number is 43 | 45) and depth < 0.6
+}
