@@ -1,6 +1,6 @@
 import test_tabs { open_blank_tab, role, wait }
 import ../player {
-  get_home, open_kitchen, play, played, shows_cracker_at, wait_for_scouts, way_home,
+  color_at, get_home, open_kitchen, play, played, shows_cracker_at, wait_for_scouts, way_home,
 }
 
 with test_tabs
@@ -141,7 +141,10 @@ test "the game goes on if the browser's storage is emptied, or full" {
   tab.store(:local, "progress", none)
   play(tab, ["it"])
   tab.set_storage_full(true)
-  play(tab, ["toss", "us"])
+  play(tab, ["toss"])
+  tab.hide()
+  tab.show()
+  play(tab, ["us"])
   expect played(tab) == ["so", "it", "toss", "us"]
   expect tab.is_visible("Your changes couldn't be saved on this device.")
   tab.set_storage_full(false)
@@ -149,4 +152,12 @@ test "the game goes on if the browser's storage is emptied, or full" {
   tab.reload()
   wait_for_scouts(tab)
   expect played(tab) == ["so", "it", "toss", "us", "is"]
+}
+
+test "letters that were waiting leave no outline when another tab gets home" {
+  set_time_limit(120s)
+  (idle, busy) = (open_kitchen(), open_kitchen())
+  idle.type("Your word", "cc")
+  play(busy, way_home)
+  expect idle.is_visible("Next kitchen") and color_at(idle, "#action", 770.0, 435.0).a == 0
 }
