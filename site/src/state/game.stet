@@ -56,7 +56,7 @@ fn show(resuming: Attempt) {
   leave_replay()
   playback.cut_to_end(resuming.delivery)
   @stage = :ready(resuming)
-  @has_arrived = resuming.delivery.is_home()
+  if resuming.delivery.is_home() { arrive() }
 }
 
 pub fn play(word: Str) -> Bool { change(it => it.play(word)) }
@@ -96,10 +96,15 @@ action celebrate() {
   restart if running
 
   await until playback.is_at_end
-  @has_arrived = true
-  draft.set("")
+  arrive()
   await sleep(cheering_time)
   roll_film()
+}
+
+// The field goes, so its letters have to go too, or their outline would stay over the replay.
+fn arrive() {
+  @has_arrived = true
+  draft.set("")
 }
 
 // Each of the replay's controls ends the cheering, so that it doesn't take the replay over later.

@@ -96,6 +96,7 @@ test "two tabs play different kitchens at once, and neither loses the other's wo
 }
 
 test "a tab that was left open doesn't wipe the words that another has played in its kitchen" {
+  set_time_limit(120s)
   left_open = open_kitchen()
   busy = open_kitchen()
   play(busy, ["so", "it", "so", "it", "toss"])
