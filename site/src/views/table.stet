@@ -70,8 +70,7 @@ fn undo() {
 
 fn start_over(delivery: Delivery) {
   count = delivery.hauls.size
-  is_cheap = count <= few_words
-  if is_cheap or await dialog.confirm("Take back all {count} words?", accept: "Take them back") {
+  if count <= few_words or await dialog.confirm("Take back all {count} words?", accept: "Take them back") {
     game.start_over()
   }
 }
