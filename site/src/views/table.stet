@@ -70,7 +70,8 @@ fn undo() {
 
 fn start_over(delivery: Delivery) {
   count = delivery.hauls.size
-  if count <= few_words or await dialog.confirm("Take back all {count} words?", accept: "Take them back") {
+  if count <= few_words
+      or await dialog.confirm("Take back all {count} words?", accept: "Take them back") {
     game.start_over()
   }
 }
