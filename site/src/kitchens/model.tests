@@ -157,7 +157,7 @@ fn deepest_graze(delivery: Delivery) -> F64 {
   deepest
 }
 
-// The proofs follow only the center between two frames. README.md asks whether that's enough.
+// The proofs follow only the center between two frames. This measures what they leave out.
 test "between frames, the scouts' cracker grazes a corner in two kitchens, by under a pixel" {
   number = each(1..=last_number)
   known = published(number)
