@@ -1,10 +1,20 @@
 // What the page tests share. In kitchen 1 the cracker starts at (140, 250), facing right. S pulls
 // it ahead, I back, N to its left and C to its right. D and A pull left and right at its front
 // corners.
-import test_tabs { BrowserTab, TestColor, becomes_true, css, open_tab, wait }
+import test_tabs { BrowserTab, TestColor, becomes_true, css, open_blank_tab, open_tab, wait }
 
 pub fn open_kitchen(address: Str = "/") -> BrowserTab {
   tab = open_tab(address)
+  tab.set_frame_rate(10)
+  wait_for_scouts(tab)
+  tab
+}
+
+// Opens the page in a browser that already has this progress saved.
+pub fn open_saved(progress: Str, address: Str = "/") -> BrowserTab {
+  tab = open_blank_tab()
+  tab.store(:local, "progress", progress)
+  tab.visit(address)
   tab.set_frame_rate(10)
   wait_for_scouts(tab)
   tab

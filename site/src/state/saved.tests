@@ -1,6 +1,7 @@
-import test_tabs { open_blank_tab, role, wait }
+import test_tabs { css, role, wait }
 import ../player {
-  color_at, get_home, open_kitchen, play, played, shows_cracker_at, wait_for_scouts, way_home,
+  color_at, get_home, open_kitchen, open_saved, play, played, shows_cracker_at, wait_for_scouts,
+  way_home,
 }
 
 with test_tabs
@@ -65,10 +66,7 @@ test "undoing a hinted word doesn't forgive the hint" {
 }
 
 test "saved words that the rules refuse are dropped" {
-  tab = open_blank_tab()
-  tab.store(:local, "progress", `{"last_played":1,"records":[[1,{"words":["so","sssssss","so"]}]]}`)
-  tab.visit("/")
-  wait_for_scouts(tab)
+  tab = open_saved(`{"last_played":1,"records":[[1,{"words":["so","sssssss","so"]}]]}`)
   expect played(tab) == ["so"]
   play(tab, ["it"])
   expect played(tab) == ["so", "it"]
@@ -161,4 +159,50 @@ test "letters that were waiting leave no outline when another tab gets home" {
   idle.type("Your word", "cc")
   play(busy, way_home)
   expect idle.is_visible("Next kitchen") and color_at(idle, "#action", 770.0, 435.0).a == 0
+}
+
+// Kitchen 3 has more stars than there are.
+fn damaged_progress(last_played: Int) -> Text {
+  won = `{"words":["chess","possess","possess","stress","chess"],"stars":3,"fewest_words":5}`
+  records = `[[1,` + won + `],[2,{"words":["us"]}],[3,{"stars":7}]]`
+  `{"last_played":` + "{last_played}" + `,"records":` + records + `}`
+}
+
+test "only the kitchen whose record is damaged starts afresh" {
+  set_time_limit(120s)
+  tab = open_saved(damaged_progress(2))
+  expect tab.is_visible("Around the Corner") and played(tab) == ["us"]
+  play(tab, ["so"])
+  tab.reload()
+  wait_for_scouts(tab)
+  expect played(tab) == ["us", "so"]
+  tab.visit("/?kitchen=1")
+  wait_for_scouts(tab)
+  expect tab.is_visible("Home in 5 words!") and tab.is_visible(role(:img, "3 of 3 stars"))
+  tab.click("Kitchens")
+  expect tab.texts(css(".chooser small")) == ["5 words"]
+  expect tab.count(css(".chooser a:first-child .earned")) == 3
+    and tab.count(css(".chooser .earned")) == 3
+  tab.click(css(".chooser a:nth-child(3)"))
+  wait_for_scouts(tab)
+  expect played(tab) == []
+  play(tab, ["strawberries"])
+  expect played(tab) == ["strawberries"]
+}
+
+test "if the kitchen last played can't be read, it's the first, and the records stay" {
+  tab = open_saved(damaged_progress(99))
+  expect tab.is_visible("Home in 5 words!") and tab.is_visible(role(:img, "3 of 3 stars"))
+  tab.visit("/?kitchen=2")
+  wait_for_scouts(tab)
+  expect played(tab) == ["us"]
+}
+
+test "saved text that can't be read at all gives a new game" {
+  tab = open_saved(damaged_progress(2)[..60])
+  expect tab.is_visible("The First Crumb") and played(tab) == []
+  play(tab, ["so"])
+  tab.reload()
+  wait_for_scouts(tab)
+  expect played(tab) == ["so"]
 }
