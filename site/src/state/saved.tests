@@ -1,3 +1,4 @@
+import json
 import test_tabs { css, role, wait }
 import ../player {
   color_at, get_home, open_kitchen, open_saved, play, played, shows_cracker_at, wait_for_scouts,
@@ -205,4 +206,53 @@ test "saved text that can't be read at all gives a new game" {
   tab.reload()
   wait_for_scouts(tab)
   expect played(tab) == ["so"]
+}
+
+// The ways in which one entry of the saved records can be spoiled.
+type Damage = entry | number | record | words | one_word | hint | stars | best | repeated_field
+
+// No part of the progress can be any of these.
+table Junk | json: Str {
+  fraction | `2.5`
+  huge     | `99999999999999999999`
+  nested   | `[[null]]`
+}
+
+fn spoiled_entry(number: Int, damage: Damage, junk: Junk) -> Text {
+  pattern = match damage {
+    :entry => `?`
+    :number => `[?,{"stars":1}]`
+    :record => `[#,?]`
+    :words => `[#,{"stars":1,"words":?}]`
+    :one_word => `[#,{"words":["so",?]}]`
+    :hint => `[#,{"words":["so"],"had_hint":?}]`
+    :stars => `[#,{"words":["so"],"stars":?}]`
+    :best => `[#,{"stars":1,"fewest_words":?}]`
+    :repeated_field => `[#,{"stars":1,"stars":2}]`
+  }
+
+  pattern.replace("#", "{number}").replace("?", junk.json)
+}
+
+type Kept = whole(Record) | spoiled(Damage, Junk)
+type SomeKitchens = List<Kept> where it.size <= 20
+
+test "however records are damaged, the rest outlast a move" (kept: SomeKitchens, last: Junk?) {
+  set_time_limit(120s)
+
+  // The move is made in kitchen 1, so these are the kitchens from 2 on.
+  entries = List.filled_by(kept.size, i => match kept[i] {
+    :whole(record) => json.encode((i + 2, record))
+    :spoiled(damage, junk) => spoiled_entry(i + 2, damage, junk)
+  })
+
+  last_played = last?.json else "1"
+  tab = open_saved(`{"last_played":` + last_played + `,"records":[` + entries.join(",") + `]}`)
+  play(tab, ["so"])
+  after = json.decode<Progress>(tab.stored(:local, "progress") else panic("nothing was saved"))
+  expect after.last_played == 1 and after.record_of(1) == Record { words: ["so"] }
+  for i, before in kept {
+    expect after.record_of(Number(i + 2))
+      == if before is :whole(record) { record } else { Record {} }
+  }
 }
