@@ -1,5 +1,5 @@
 // What's remembered of each kitchen: the words played so far, and the best result.
-import json { Json }
+import json { Json, RawJson }
 import ./puzzle { Number }
 
 pub type Stars = Int where 0 <= it <= 3
@@ -14,7 +14,47 @@ pub data Record {
 Record is Json
 
 pub data Progress { last_played: Number = 1, records: Map<Int, Record> = Map() }
-Progress is Json
+Progress is Json { is_saved = true }
+
+// The two halves of a saved Progress. Each part is read by itself, so that damage to one can't
+// spoil another.
+data SavedPlace is Json { last_played: Number }
+data SavedRecords is Json { records: List<RawJson> = [] }
+
+pub fn from_saved(text: Str) -> Progress? {
+  claim if json.try_decode<Progress>(text) is some(whole) { result == some(whole) }
+
+  json.try_decode<Progress>(text) else salvage(text)
+}
+
+fn salvage(text: Str) -> Progress? {
+  entries = (try json.try_decode<SavedRecords>(text)).records
+  Progress {
+    last_played: json.try_decode<SavedPlace>(text)?.last_played else 1,
+    records: by_kitchen(entries.filter_map(it => json.try_decode<(Int, Record)>(it.text()))),
+  }
+}
+
+// A damaged number can give a kitchen a second record. It keeps the one that has got further.
+fn by_kitchen(entries: [(Int, Record)]) -> Map<Int, Record> {
+  // Every kitchen gets a whole record that was saved for it, and none loses a star.
+  claim every number, record in result { entries.has((number, record)) }
+  claim every entry in entries {
+    result.get(entry.0) is some(kept) and kept.stars >= entry.1.stars
+  }
+
+  var records = Map<Int, Record>()
+  for (number, record) in entries {
+    if records.get(number) is some(other)
+        and (other.stars, other.words.size) >= (record.stars, record.words.size) {
+      continue
+    }
+
+    records[number] = record
+  }
+
+  records
+}
 
 // One star is for getting home, the second for doing so unaided, and the third for also matching
 // the scouts.

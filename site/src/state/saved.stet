@@ -2,12 +2,13 @@
 // so a saved game has to go through the rules again when it's opened.
 import storage
 import ../kitchens/attempt { Attempt }
-import ../kitchens/progress { Progress, Record }
+import ../kitchens/progress { Progress, Record, from_saved }
 import ../kitchens/puzzle { Number }
 import ../kitchens/saving
 import ./game
 
-live slot = storage.slot("progress", Progress {}, on.outside_change: game.catch_up())
+live slot =
+  storage.slot("progress", Progress {}, from_text: from_saved, on.outside_change: game.catch_up())
 
 pub fn record_of(number: Number) -> Record { @slot.value.record_of(number) }
 
