@@ -78,3 +78,19 @@ test "a word that was refused on the way home is no longer marked so after Undo"
   tab.click("Undo")
   expect tab.is_visible("1 tug. Press Enter to pull.") and tab.count(css(".refused")) == 0
 }
+
+test "stray keys don't skip the replay, and Tab and Enter then go to the next kitchen" {
+  set_time_limit(120s)
+  tab = open_kitchen()
+  get_home(tab)
+  for key in ["enter", "space", "s", "enter"] { tab.press(key) }
+  wait(2s)
+  expect tab.texts(css("aside h2")) == ["The First Crumb"]
+  expect tab.texts(css(".caption .pulling")) == ["C"]
+  wait(6s)
+  expect tab.value("Replay position") == "340" and tab.is_visible("Home in 5 words!")
+  tab.press("tab")
+  tab.press("enter")
+  wait(1s)
+  expect tab.texts(css("aside h2")) == ["Around the Corner"] and tab.is_focused("Your word")
+}
