@@ -1,5 +1,11 @@
-import test_tabs { css, wait }
-import ../player { color_at, get_home, open_kitchen, play, played, shows_cracker_at, way_home }
+import json
+import test_tabs { BrowserTab, becomes_true, css, wait }
+import ../kitchens/published { published }
+import ../kitchens/puzzle { Number }
+import ../player {
+  color_at, get_home, open_kitchen, open_saved, play, played, shows_cracker_at, wait_for_scouts,
+  way_home,
+}
 
 with test_tabs
 
@@ -93,4 +99,97 @@ test "stray keys don't skip the replay, and Tab and Enter then go to the next ki
   tab.press("enter")
   wait(1s)
   expect tab.texts(css("aside h2")) == ["Around the Corner"] and tab.is_focused("Your word")
+}
+
+// The ways in which a result can come to be shown.
+type Arrival =
+  | by_enter
+  | by_pull_button
+  | with_focus_elsewhere
+  | behind_help
+  | behind_chooser
+  | behind_question
+  | on_loading
+  | by_back
+  | by_chooser
+  | from_another_tab
+  | on_waking
+
+fn saved_game(number: Int, words: [Text]) -> Text {
+  json.fill(`{"records":[[?,{"words":?}]]}`, number, words)
+}
+
+fn show_result(number: Number, how: Arrival) -> BrowserTab {
+  words = published(number).way_home
+  last = words.last() else panic("no kitchen starts at home")
+  (won, nearly) = (saved_game(number, words), saved_game(number, words[..words.size - 1]))
+  tab = open_saved(
+    if how is :on_loading | :by_back | :by_chooser { won } else { nearly },
+    "/?kitchen={number}",
+  )
+
+  match how {
+    :by_enter => play(tab, [last])
+    :by_pull_button => {
+      tab.type("Your word", last)
+      tab.click("Pull")
+    }
+    :with_focus_elsewhere => {
+      play(tab, [last])
+      tab.focus("Undo")
+    }
+    :behind_help => arrive_behind(tab, last, "How to play")
+    :behind_chooser => arrive_behind(tab, last, "Kitchens")
+    :behind_question => arrive_behind(tab, last, "Start over")
+    :on_loading => {}
+    :by_back => {
+      choose(tab, 2)
+      tab.back()
+    }
+    :by_chooser => {
+      choose(tab, 2)
+      choose(tab, (number - 1) % 8 + 1)
+    }
+    :from_another_tab => tab.store(:local, "progress", won)
+    :on_waking => {
+      tab.store(:local, "progress", won, is_heard: false)
+      tab.click("Undo")
+    }
+  }
+
+  wait_for_result(tab)
+  tab
+}
+
+fn wait_for_result(tab: BrowserTab) {
+  expect becomes_true(10s, () => tab.count(css(".finish")) == 1)
+}
+
+// The cracker arrives while this button's dialog is open.
+fn arrive_behind(tab: BrowserTab, word: Str, button: Str) {
+  play(tab, [word])
+  tab.click(button)
+  expect tab.count(css("dialog")) == 1 and tab.count(css(".finish")) == 0
+  wait(3s)
+  tab.press("escape")
+}
+
+fn choose(tab: BrowserTab, place_in_round: Int) {
+  tab.click("Kitchens")
+  tab.click(css(".chooser a:nth-child({place_in_round})"))
+  wait_for_scouts(tab)
+}
+
+test "however a result comes, stray keys work nothing, and one Tab reaches its first control" {
+  set_time_limit(120s)
+  (number, first_control) = each((1, "Next kitchen"), (64, "Your delivery"))
+  tab = show_result(Number(number), each(Arrival.all))
+  before = tab.screen()
+  for key in ["enter", "space", "s", "shift+a", "enter"] {
+    tab.press(key)
+    expect tab.screen() == before
+  }
+
+  tab.press("tab")
+  expect tab.is_focused(first_control)
 }
