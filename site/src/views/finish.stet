@@ -9,15 +9,30 @@ import ./stars { Stars }
 pub view Finish(current: Attempt) {
   live is_rolling = not (playback.is_paused or playback.is_at_end)
 
+  // An open dialog keeps the focus from the result, and would then hand it back to its own button.
+  task focus_after_dialog {
+    if Window.find("dialog", "open").is_empty() { return }
+    await Window.wait_for_match("dialog")
+    Window.focus("result")
+  }
+
   <section class="finish">
-    <div role="status">
+    // The focus waits here, just before the controls, so that a stray Enter works none of them.
+    // A stray Space would scroll the replay out of a small window.
+    <div
+      id="result"
+      role="status"
+      tabindex="-1"
+      autofocus
+      on.keydown.space={event.prevent_default()}
+    >
       <Stars count={current.stars()}/>
       <strong>"Home in {current.delivery.hauls.size.with_noun("word", "words")}!"</strong>
       <p>{comparison(current.delivery.hauls.size, current.puzzle.par())}</p>
       if current.stars() < 3 { <p class="muted">{next_star(current.stars())}</p> }
     </div>
     if current.puzzle.number < last_number {
-      <a class="button primary" autofocus href="?kitchen={current.puzzle.number + 1}">
+      <a class="button primary" href="?kitchen={current.puzzle.number + 1}">
         "Next kitchen" <Icon name={icons.arrow_right}/>
       </a>
     }

@@ -193,3 +193,12 @@ test "however a result comes, stray keys work nothing, and one Tab reaches its f
   tab.press("tab")
   expect tab.is_focused(first_control)
 }
+
+test "in a small window, a stray Space doesn't scroll the replay out of sight" {
+  tab = open_kitchen()
+  tab.resize(360, 560)
+  get_home(tab)
+  tab.press("space")
+  wait(1s)
+  expect tab.bounding_box(css("#action")).y >= 0.0
+}
