@@ -12,10 +12,7 @@ const cheering_time = 1.8s
 pub type Stage = scouting | impassable | ready(Attempt)
 pub type Replayed = player | scouts
 
-// It's read just once, so that playing in another tab doesn't change this one's kitchen.
-var resumed = saved.last_played()
-
-pub live number: Number = number_in_address() else @resumed
+pub live number: Number = number_in_address() else saved.last_played()
 pub var stage = Stage.scouting
 pub live current: Attempt? = if @stage is :ready(game) { game } else { none }
 
@@ -25,6 +22,13 @@ pub var replayed = Replayed.player
 pub live is_cheering = @has_arrived and celebrate.running
 
 fn number_in_address() -> Number? { Number.of(try (try router.query("kitchen")).to_int()) }
+
+// Any tab can change the kitchen last played, so only the address can keep this tab in its own.
+task name_kitchen {
+  run while number_in_address() is none
+
+  router.replace(router.with_current_query("?kitchen={@number}"))
+}
 
 task open_kitchen {
   restart on @number

@@ -1,5 +1,5 @@
 import random
-import test_tabs { BrowserTab, css }
+import test_tabs { BrowserTab, css, open_tab }
 import ../player { get_home, open_kitchen, played, wait_for_scouts }
 
 with test_tabs
@@ -90,4 +90,9 @@ test "each step of a tab's history keeps its kitchen, whatever another tab does"
     tab.forward()
     expect is_in_kitchen(tab, later)
   }
+}
+
+test "the address names its kitchen before the scouts are back, and keeps its other parameters" {
+  tab = open_tab("/?from=mail&kitchen=pie")
+  expect tab.count(css("canvas")) == 0 and tab.address() == "/?kitchen=1&from=mail"
 }
