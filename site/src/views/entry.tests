@@ -95,3 +95,11 @@ test "a waiting word is marked as refused just while it would be, however the ga
   expect tab.value("Your word") == word and played(tab).size < way_home.size
   expect (tab.count(css(".refused")) == 0) == is_listed
 }
+
+test "spaces round a pasted word don't cost it a letter" {
+  tab = open_kitchen()
+  tab.paste("Your word", "  strawberries  ")
+  tab.press("enter")
+  expect played(tab) == ["strawberries"]
+  expect tab.texts(css(".played .worn")) == ["S", "A", "I", "S"]
+}
