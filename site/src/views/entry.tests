@@ -1,4 +1,5 @@
 import test_tabs { BrowserTab, css, wait }
+import unicode
 import ../player { color_at, open_kitchen, play, played, shows_cracker_at, way_home }
 
 with test_tabs
@@ -102,4 +103,49 @@ test "spaces round a pasted word don't cost it a letter" {
   tab.press("enter")
   expect played(tab) == ["strawberries"]
   expect tab.texts(css(".played .worn")) == ["S", "A", "I", "S"]
+}
+
+type Way = typed | pasted | pasted_in_halves | pasted_over_a_word | last_letter_put_in
+
+fn enter(tab: BrowserTab, way: Way, before: Str, word: Str, after: Str) {
+  match way {
+    :typed => tab.type("Your word", before + word + after)
+    :pasted => tab.paste("Your word", before + word + after)
+    :pasted_in_halves => {
+      tab.paste("Your word", before + word[..word.size / 2])
+      tab.paste("Your word", word[word.size / 2..] + after)
+    }
+    :pasted_over_a_word => {
+      tab.paste("Your word", "strawberries")
+      tab.press("ctrl+a")
+      tab.paste("Your word", before + word + after)
+    }
+    :last_letter_put_in => {
+      tab.paste("Your word", before + word[..word.size - 1] + after)
+      for _ in after.chars { tab.press("left") }
+      tab.press(word[word.size - 1..])
+    }
+  }
+}
+
+test "however a word is entered, with any spaces round it, the field has its first twelve letters" {
+  set_time_limit(120s)
+  way = each(Way.all)
+  tab = open_kitchen()
+  many = " ".repeat(13)
+  for (before, after) in [
+    ("", ""),
+    (" ", ""),
+    ("", " "),
+    (many[..], many[..]),
+    ("\u{a0} ", "\u{a0}"),
+  ] {
+    for size in [2, 11, 12, 13, 15] {
+      word = "abcdefghijklmno"[..size]
+      enter(tab, way, before, word, after)
+      expect tab.attribute(css(".forecast .tiles"), "aria-label") == word.first_bytes(12)
+      expect unicode.trim(tab.value("Your word")) == word.first_bytes(12)
+      tab.press("escape")
+    }
+  }
 }
