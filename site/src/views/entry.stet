@@ -20,7 +20,6 @@ pub view Entry(delivery: Delivery) {
       autocomplete="off"
       autocapitalize="none"
       spellcheck="false"
-      maxlength={words.longest}
       value={draft.typed}
       on.input={draft.set(value)}
       on.keydown.escape={draft.set("")}

@@ -122,7 +122,8 @@ fn enter(tab: BrowserTab, way: Way, before: Str, word: Str, after: Str) {
     }
     :last_letter_put_in => {
       tab.paste("Your word", before + word[..word.size - 1] + after)
-      for _ in after.chars { tab.press("left") }
+      held = tab.value("Your word")
+      for _ in held[unicode.trim(held).size..].chars { tab.press("left") }
       tab.press(word[word.size - 1..])
     }
   }
@@ -148,4 +149,13 @@ test "however a word is entered, with any spaces round it, the field has its fir
       tab.press("escape")
     }
   }
+}
+
+test "a full field takes no more letters, wherever they're put, but one can be replaced" {
+  tab = open_kitchen()
+  play(tab, ["strawberriez"])
+  for key in ["s", "left", "x", "space", "home", "x"] { tab.press(key) }
+  expect tab.value("Your word") == "strawberriez" and tab.count(css(".refused")) == 1
+  for key in ["end", "shift+left", "s", "enter"] { tab.press(key) }
+  expect played(tab) == ["strawberries"]
 }

@@ -78,3 +78,10 @@ test "all the way through every kitchen, a key tells what its tug then does" {
     }
   }
 }
+
+test "a key adds a twelfth letter, but no thirteenth" {
+  tab = open_kitchen()
+  tab.paste("Your word", "  strawberrie")
+  for _ in 0..2 { tab.click(css(".key:first-child")) }
+  expect tab.value("Your word") == "strawberries"
+}
