@@ -7,6 +7,8 @@ import ./views/chooser { Chooser }
 import ./views/help { Help }
 import ./views/table { Table }
 
+with sound.Speaker = sound.WebAudio {}
+
 type Overlay = kitchens | help
 
 view Page() {

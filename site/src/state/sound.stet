@@ -40,6 +40,21 @@ fn note_for(pull: Pull) -> F64 {
 
 fn pluck(frequency: F64, delay: F64) {
   if @is_muted { return }
+  Speaker.sound(frequency, delay)
+}
+
+// This is a port so that a test can listen. The frequency is in hertz, and the delay in seconds.
+pub port Speaker {
+  sound(frequency: F64, delay: F64)
+}
+
+pub data WebAudio {}
+
+pub WebAudio is Speaker {
+  fn sound(self, frequency: F64, delay: F64) { play_tone(frequency, delay) }
+}
+
+fn play_tone(frequency: F64, delay: F64) {
   if @audio is none and window.supports("AudioContext") { @audio = AudioContext() }
   context = @audio else return
   start = context.current_time + delay
