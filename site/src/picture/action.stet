@@ -19,8 +19,12 @@ pub fn paint(pen: CanvasRenderingContext2D, scene: Scene) {
   paths.paint_arrows(pen, kitchen.crew, scene.preview)
   load.paint_crew(pen, kitchen.crew, scene.frame)
   for pulled in scene.preview.tugs {
-    if pulled.was_stopped() { bump.paint(pen, kitchen, pulled) }
+    if pulled.was_stopped() { bump.paint(pen, kitchen, pulled, scene.frame.pose) }
   }
 
-  if scene.frame.pull is some(pull) and pull.is_stuck() { bump.paint(pen, kitchen, pull.tug) }
+  if scene.frame.pull is some(pull) and pull.is_stuck() {
+    bump.paint(pen, kitchen, pull.tug, scene.frame.pose)
+  }
+
+  load.paint_letters(pen, kitchen.crew, scene.frame.pose)
 }

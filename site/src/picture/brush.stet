@@ -15,6 +15,15 @@ pub fn center_of(pose: Pose) -> Point {
   Point { x: F64(pose.x) / F64(pixel), y: F64(pose.y) / F64(pixel) }
 }
 
+// The point that's this many pixels ahead of the cracker's center, and to its right.
+pub fn point_on(pose: Pose, ahead: Int, right: Int) -> Point {
+  (center, cos, sin) = (center_of(pose), radians(pose.angle).cos(), radians(pose.angle).sin())
+  Point {
+    x: center.x + F64(ahead) * cos - F64(right) * sin,
+    y: center.y + F64(ahead) * sin + F64(right) * cos,
+  }
+}
+
 // Clears the canvas, and fits the kitchen to it.
 pub fn wipe(pen: CanvasRenderingContext2D) {
   pen.set_transform(scale_of(pen), 0, 0, scale_of(pen), 0, 0)

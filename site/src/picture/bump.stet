@@ -2,16 +2,22 @@
 import browser
 import math { tau }
 import ../rules/cracker { Wall, half_length, half_width }
-import ../rules/geometry { Pose, radians }
+import ../rules/geometry { Pose }
 import ../rules/kitchen { Kitchen }
 import ../rules/tug { Tug }
-import ./brush { Point, center_of }
+import ./brush { Point, point_on }
+import ./load
 
-pub fn paint(pen: CanvasRenderingContext2D, kitchen: Kitchen, stopped: Tug) {
+// `shown` is where the cracker is painted.
+pub fn paint(pen: CanvasRenderingContext2D, kitchen: Kitchen, stopped: Tug, shown: Pose) {
   at = contact(kitchen, stopped)
+
+  // The ants' backs are painted over the star, so near one it grows until it shows all round.
+  backs = kitchen.crew.map(it => load.back_of(it, shown))
+  growth = backs.map(it => max(26.0 - (it.x - at.x).hypot(it.y - at.y), 0.0) * 0.4).max() else 0.0
   pen.begin_path()
   for corner in 0..16 {
-    (angle, reach) = (tau * F64(corner) / 16.0, if corner % 2 == 0 { 13.0 } else { 6.0 })
+    (angle, reach) = (tau * F64(corner) / 16.0, growth + if corner % 2 == 0 { 13.0 } else { 6.0 })
     pen.line_to(at.x + angle.cos() * reach, at.y + angle.sin() * reach)
   }
 
@@ -32,11 +38,7 @@ fn rim(pose: Pose) -> List<Point> {
   var offsets = List<(Int, Int)>()
   for x in -half_length..=half_length by 2 { offsets.append([(x, -half_width), (x, half_width)]) }
   for y in -half_width..=half_width by 2 { offsets.append([(-half_length, y), (half_length, y)]) }
-  (center, cos, sin) = (center_of(pose), radians(pose.angle).cos(), radians(pose.angle).sin())
-  offsets.map(((x, y)) => Point {
-    x: center.x + F64(x) * cos - F64(y) * sin,
-    y: center.y + F64(x) * sin + F64(y) * cos,
-  })
+  offsets.map(((x, y)) => point_on(pose, x, y))
 }
 
 // It's negative inside the wall.

@@ -6,7 +6,7 @@ import ../rules/cracker { half_length, half_width }
 import ../rules/film { Frame, Pull }
 import ../rules/geometry { Pose, radians }
 import ../rules/tug { steps_in_tug }
-import ./brush { dot, line, oval, placed, posed, scatter, slab, with_shadow }
+import ./brush { Point, dot, line, oval, placed, posed, scatter, slab, with_shadow }
 
 // Each ant has a color of its own, wherever its letter is shown. White can be read on them all.
 const colors: List<Literal> = [
@@ -23,13 +23,28 @@ pub fn color_of(crew: [Ant], wearer: Ant) -> Literal {
 
 pub fn capital(letter: u8) -> Text { "{Char(letter)}".upper_ascii() }
 
+// All of the ants but their backs, which `paint_letters` adds.
 pub fn paint_crew(pen: CanvasRenderingContext2D, crew: [Ant], frame: Frame) {
   posed(pen, frame.pose, () => {
     for member in crew {
       pull = if frame.pull?.tug.ant == some(member) { frame.pull } else { none }
-      paint_ant(pen, member, color_of(crew, member), radians(frame.pose.angle), pull)
+      paint_ant(pen, member, color_of(crew, member), pull)
     }
   })
+}
+
+// Each ant's back, with its letter upright. These go on last, so that nothing hides a letter.
+pub fn paint_letters(pen: CanvasRenderingContext2D, crew: [Ant], pose: Pose) {
+  for member in crew {
+    at = back_of(member, pose)
+    dot(pen, at.x, at.y, 13.0, shell)
+    dot(pen, at.x, at.y, 11.6, color_of(crew, member))
+    brush.label(pen, capital(member.letter), at.x, at.y, 16.0, "white")
+  }
+}
+
+pub fn back_of(member: Ant, pose: Pose) -> Point {
+  brush.point_on(pose, member.grip.x, member.grip.y)
 }
 
 pub fn paint_cracker(pen: CanvasRenderingContext2D, pose: Pose) {
@@ -54,14 +69,8 @@ fn paint_biscuit(pen: CanvasRenderingContext2D) {
   }
 }
 
-// An ant sits astride the rim, with its letter on its back and its head the way that it pulls.
-fn paint_ant(
-  pen: CanvasRenderingContext2D,
-  member: Ant,
-  color: Str,
-  cracker_angle: F64,
-  pull: Pull?,
-) {
+// An ant sits astride the rim, with its head the way that it pulls.
+fn paint_ant(pen: CanvasRenderingContext2D, member: Ant, color: Str, pull: Pull?) {
   progress = F64(pull?.step else 0) / F64(steps_in_tug)
   effort = (progress * tau / 2.0).sin()
   stride = (progress * tau * 3.0).sin() * 3.5
@@ -69,12 +78,6 @@ fn paint_ant(
   placed(pen, F64(member.grip.x), F64(member.grip.y), facing, () => {
     dot(pen, 0.0, 0.0, 12.0 + 9.0 * effort, "{color}55")
     placed(pen, 4.0 * effort, 0.0, 0.0, () => paint_front(pen, stride))
-    dot(pen, 0.0, 0.0, 13.0, shell)
-    dot(pen, 0.0, 0.0, 11.6, color)
-
-    // The letter stays upright, so that it can be read.
-    pen.rotate(-facing - cracker_angle)
-    brush.label(pen, capital(member.letter), 0.0, 0.0, 16.0, "white")
   })
 }
 

@@ -1,6 +1,7 @@
-import test_tabs { TestColor, css, open_blank_tab }
+import test_tabs { TestColor, css, open_blank_tab, wait }
 import ../kitchens/published { published }
-import ../player { Canvas, hex, played, wait_for_scouts }
+import ../player { Canvas, hex, open_kitchen, play, played, wait_for_scouts }
+import ../rules/delivery { Delivery }
 
 with test_tabs
 
@@ -53,4 +54,28 @@ test "a saved game opens with its own crew, and the cracker is painted just wher
 
   tab.click("Undo")
   expect tab.texts(css(".key .tile")) == saved.kitchen.crew.map(it => capital(it.letter))
+}
+
+// The colors at twelve points of a ring round an ant's back.
+fn ring_round(canvas: Canvas, pose: Pose, member: Ant, radius: F64) -> List<Text> {
+  List.filled_by(12, i => {
+    (cos, sin) = ((F64(i) * tau / 12.0).cos(), (F64(i) * tau / 12.0).sin())
+    (ahead, right) = (F64(member.grip.x) + cos * radius, F64(member.grip.y) + sin * radius)
+    hex(color_on(canvas, pose, ahead, right))
+  })
+}
+
+test "a bump right under an ant is marked, and changes no ant's letter" {
+  set_time_limit(120s)
+  kitchen = published(12).kitchen
+  pose = Delivery.of(kitchen, ["toured"]).pose()
+  tab = open_kitchen("/?kitchen=12")
+  play(tab, ["toured"])
+  wait(3s)
+  canvas = Canvas(tab, "#action")
+  unmarked = kitchen.crew.map(it => ring_round(canvas, pose, it, 5.0))
+  tab.type("Your word", "ode")
+  expect kitchen.crew.map(it => ring_round(canvas, pose, it, 5.0)) == unmarked
+  r_ant = kitchen.wearer('r') else panic("kitchen 12 has an R")
+  expect ring_round(canvas, pose, r_ant, 14.5).count(it => it == "ffe14d") >= 6
 }
