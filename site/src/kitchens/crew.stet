@@ -11,13 +11,23 @@ const consonants = "bcdghlmnprst"
 // The other vowels pull nothing, which leaves the player quiet letters to build words with.
 const vowels_in_crew = 2
 
+// The two at the front are mirror images, so that the cracker can always be turned either way.
+const front_pairs: List<(Facing, Facing)> = [
+  (:ahead, :ahead), (:ahead_left, :ahead_right), (:left, :right),
+]
+
+const back_lefts: List<Facing> = [:back, :left, :ahead_left]
+const back_rights: List<Facing> = [:back, :right, :ahead_right]
+
 data Post { grip: Grip, facing: Facing }
 
 // A small crew has six ants, and a full one has two more at the back corners.
 pub fn deal(edit rng: Rng, is_full: Bool) -> List<Ant> {
-  posts = straight_posts()
-    + front_corners(edit rng)
-    + if is_full { back_corners(edit rng) } else { [] }
+  var posts = straight_posts() + front_corners(pick(edit rng, front_pairs))
+  if is_full {
+    posts.append(back_corners(pick(edit rng, back_lefts), pick(edit rng, back_rights)))
+  }
+
   letters = deal_letters(edit rng, posts.size)
   List.filled_by(posts.size, i => Ant {
     letter: letters[i],
@@ -36,18 +46,21 @@ fn straight_posts() -> List<Post> {
   ]
 }
 
-// The two are mirror images, so that the cracker can always be turned either way.
-fn front_corners(edit rng: Rng) -> List<Post> {
-  pairs: [(Facing, Facing)] = [(:ahead, :ahead), (:ahead_left, :ahead_right), (:left, :right)]
-  (left, right) = pick(edit rng, pairs)
-  [post(half_length, -half_width, left), post(half_length, half_width, right)]
+fn front_corners(facings: (Facing, Facing)) -> List<Post> {
+  [post(half_length, -half_width, facings.0), post(half_length, half_width, facings.1)]
 }
 
-fn back_corners(edit rng: Rng) -> List<Post> {
-  [
-    post(-half_length, -half_width, pick(edit rng, [Facing.back, :left, :ahead_left])),
-    post(-half_length, half_width, pick(edit rng, [Facing.back, :right, :ahead_right])),
-  ]
+fn back_corners(left: Facing, right: Facing) -> List<Post> {
+  [post(-half_length, -half_width, left), post(-half_length, half_width, right)]
+}
+
+// Whether a crew could have been dealt these grips and facings, whatever its letters.
+pub fn could_be_dealt(ants: [Ant]) -> Bool {
+  posts = ants.map(it => Post { grip: it.grip, facing: it.facing })
+  (front, back) = (posts[..min(posts.size, 6)], posts[min(posts.size, 6)..])
+  front_pairs.any(pair => front == straight_posts() + front_corners(pair))
+    and (back.is_empty()
+      or back_lefts.any(left => back_rights.any(right => back == back_corners(left, right))))
 }
 
 // The ant that pulls straight ahead does the most work, so it gets a handy letter.
@@ -72,4 +85,5 @@ test "a crew wears different letters, and can slide and turn each way" (seed: u3
   expect crew.count(it => vowels.has(it.letter)) == 2
   expect crew.count(it => it.spin() == 0) == 4
   expect crew.any(it => it.spin() > 0) and crew.any(it => it.spin() < 0)
+  expect could_be_dealt(crew) and not could_be_dealt(crew[1..]) and not could_be_dealt(crew + crew)
 }

@@ -6,6 +6,14 @@ import ../rules/kitchen { Look, Thing }
 pub const width = 900
 pub const height = 600
 pub const border = 14
+pub const nest_radius = 42
+
+pub const skirting: List<Thing> = [
+  block(:skirting, 0, 0, width, border),
+  block(:skirting, 0, height - border, width, height),
+  block(:skirting, 0, 0, border, height),
+  block(:skirting, width - border, 0, width, height),
+]
 
 pub data Plan { name: Text, things: List<Thing>, start: Pose, nest: Disc }
 
@@ -94,18 +102,12 @@ fn mirrored_wall(wall: cracker.Wall) -> cracker.Wall {
 fn mirrored_disc(it: Disc) -> Disc { Disc { ..it, x: width - it.x } }
 
 fn plan(name: Str, from: Pose, to: Disc, things: [Thing]) -> Plan {
-  skirting: List<Thing> = [
-    block(:skirting, 0, 0, width, border),
-    block(:skirting, 0, height - border, width, height),
-    block(:skirting, 0, 0, border, height),
-    block(:skirting, width - border, 0, width, height),
-  ]
   Plan { name, things: things + skirting, start: from, nest: to }
 }
 
 fn start(x: Int, y: Int, heading: Int) -> Pose { Pose.at(x, y, angle: degrees(heading)) }
 
-fn nest(x: Pixels, y: Pixels) -> Disc { Disc { x, y, radius: 42 } }
+fn nest(x: Pixels, y: Pixels) -> Disc { Disc { x, y, radius: nest_radius } }
 
 fn block(look: Look, left: Pixels, top: Pixels, right: Pixels, bottom: Pixels) -> Thing {
   Thing { look, wall: :block(Block { left, top, right, bottom }) }
