@@ -1,4 +1,5 @@
 // A kitchen as its maker has it, in whole pixels. It may break the limits, which limits.stet has.
+import bytes { Bytes }
 import ../kitchens/crew { could_be_dealt }
 import ../kitchens/plans
 import ../rules/ant { Ant }
@@ -29,6 +30,10 @@ pub data Design {
   nest: Spot,
   crew: List<Ant>,
 } where could_be_dealt(crew)
+
+// Links hold these bytes, so they have to go on being readable. They can't tell the names "pieces"
+// and "name" apart.
+Design is Bytes { pieces as "things" }
 
 pub type Item = cracker | nest | piece(Size)
 

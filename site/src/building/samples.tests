@@ -30,3 +30,19 @@ pub fn piece(look: Look, left: Int, top: Int, right: Int, bottom: Int) -> Piece 
 }
 
 pub fn bare_floor_with(pieces: [Piece]) -> Design { Design { ..bare_floor(), pieces } }
+
+// Nothing takes more room in a link: it has the most of everything, and no number is under 256.
+pub fn fullest() -> Design {
+  looks = Look.all.filter(it => it != :skirting)
+  Design {
+    name: "🐜".repeat(30),
+    pieces: List.filled_by(20, i => piece(looks[i % 12], 260 + i * 30, 556, 290 + i * 30, 586)),
+    start: Spot { x: 300, y: 300 },
+    quarters: 3,
+    nest: Spot { x: 800, y: 300 },
+    crew: published(12).kitchen.crew,
+  }
+}
+
+pub const bare_floor_code =
+  "hlgH3zD0YVuKTtEx4ABKQmFyZSBGbG9vcoKLrfiyGIwZLAGCi634shnMARksAWCmAzm1H9uK-RhvwCqvgout-LIYOgAYacAWeoKLrfiyODkAGG7AOv6Ci634sgA4IRhjwAZVgout-LIAGCIYZMA6_oKLrfiyGDo4IRhhwAZVgout-LIYOhgi.e433f1c8"
