@@ -1,5 +1,6 @@
 // A kitchen as its maker has it, in whole pixels. It may break the limits, which limits.stet has.
 import bytes { Bytes }
+import json { Json }
 import ../kitchens/crew { could_be_dealt }
 import ../kitchens/plans
 import ../rules/ant { Ant }
@@ -34,6 +35,7 @@ pub data Design {
 // Links hold these bytes, so they have to go on being readable. They can't tell the names "pieces"
 // and "name" apart.
 Design is Bytes { pieces as "things" }
+Design is Json
 
 pub type Item = cracker | nest | piece(Size)
 

@@ -36,21 +36,21 @@ fn salvage(text: Str) -> Progress? {
 }
 
 // A damaged number can give a kitchen a second record. It keeps the one that has got further.
-fn by_kitchen(entries: [(Int, Record)]) -> Map<Int, Record> {
+pub fn by_kitchen<K: Key + Copy>(entries: [(K, Record)]) -> Map<K, Record> {
   // Every kitchen gets a whole record that was saved for it, and none loses a star.
-  claim every number, record in result { entries.has((number, record)) }
+  claim every kitchen, record in result { entries.has((kitchen, record)) }
   claim every entry in entries {
     result.get(entry.0) is some(kept) and kept.stars >= entry.1.stars
   }
 
-  var records = Map<Int, Record>()
-  for (number, record) in entries {
-    if records.get(number) is some(other)
+  var records = Map<K, Record>()
+  for (kitchen, record) in entries {
+    if records.get(kitchen) is some(other)
         and (other.stars, other.words.size) >= (record.stars, record.words.size) {
       continue
     }
 
-    records[number] = record
+    records[kitchen] = record
   }
 
   records

@@ -1,0 +1,66 @@
+// The home-made kitchens that have been played, and their games. They're saved apart from the 64.
+import json { Json }
+import ../building/limits { Blueprint }
+import ../building/link
+import ./progress { Record, by_kitchen }
+
+// The records are in the order that their kitchens were first played. `last_played` is none if a
+// numbered kitchen has been played since.
+pub data Shelf { records: Map<Blueprint, Record> = Map(), last_played: Blueprint? = none }
+Shelf is Json
+
+const last_played_mark = "last"
+
+pub fn Shelf.record_of(self, plan: Blueprint) -> Record { @records.get(plan) else Record {} }
+
+pub fn Shelf.newest_first(self) -> List<Blueprint> { @records.keys().reversed() }
+
+pub fn Shelf.note_visit(edit self, plan: Blueprint) {
+  claim @records.has(plan) and @last_played == some(plan)
+  claim every other: Blueprint { @record_of(other) == old @record_of(other) }
+  claim every other: Blueprint {
+    other == plan or @records.has(other) == old @records.has(other)
+  }
+
+  if not @records.has(plan) { @records[plan] = Record {} }
+  @last_played = plan
+}
+
+pub fn Shelf.remove(edit self, plan: Blueprint) {
+  claim not @records.has(plan) and @last_played != some(plan)
+  claim every other: Blueprint {
+    other == plan or @records.get(other) == old @records.get(other)
+  }
+
+  @records.retain((other, _) => other != plan)
+  if @last_played == some(plan) { @last_played = none }
+}
+
+// Each kitchen is saved on a line of its own, as its link's code and then its record. In one piece
+// of JSON, a lost quote would cost them all. The blank lines keep two apart if a line's end is
+// lost.
+pub fn to_saved(shelf: Shelf) -> Text {
+  var text = ""
+  for plan, record in shelf.records { text.add("{link.code_of(plan)} {json.encode(record)}\n\n") }
+  if shelf.last_played is some(plan) { text.add("{last_played_mark} {link.code_of(plan)}\n") }
+  text
+}
+
+// A kitchen whose game can't be read starts afresh, and one whose code can't be is left out.
+pub fn from_saved(text: Str) -> Shelf? {
+  var entries = List<(Blueprint, Record)>(), last_played: Blueprint? = none
+  for line in text.lines() {
+    (first, some(rest)) = line.cut(' ') else continue
+    if first == last_played_mark {
+      last_played = readable(rest)
+    } else if readable(first) is some(plan) {
+      entries.push((plan, json.try_decode<Record>(rest) else Record {}))
+    }
+  }
+
+  Shelf { records: by_kitchen(entries), last_played }
+}
+
+fn readable(code: Str) -> Blueprint? {
+  link.blueprint_in(code) catch _ { none }
+}

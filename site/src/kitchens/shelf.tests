@@ -1,0 +1,48 @@
+import ../building/design { Design }
+import ../building/samples { bare_floor }
+
+fn named(name: Str) -> Blueprint { Blueprint(Design { ..bare_floor(), name }) }
+
+fn shelf_of(records: [Record]) -> Shelf {
+  var shelf = Shelf {}
+  for i, record in records {
+    shelf.note_visit(named("Floor {i}"))
+    shelf.records[named("Floor {i}")] = record
+  }
+
+  shelf
+}
+
+test "a shelf reads back just as it was saved, in the same order" (records: List<Record>) {
+  saved = shelf_of(records)
+  found = from_saved(to_saved(saved)) else panic("any text can be read")
+  expect found == saved and found.newest_first() == saved.newest_first()
+}
+
+test "kitchens are listed once each, newest first, however they're visited or removed" {
+  var shelf = Shelf {}
+  for name in ["a", "b", "c", "d", "a"] { shelf.note_visit(named(name)) }
+  shelf.remove(named("b"))
+  expect shelf.newest_first().map(it => it.name) == ["d", "c", "a"]
+  expect shelf.last_played == named("a")
+}
+
+test "damage anywhere in one kitchen's line costs no other kitchen anything" {
+  saved = shelf_of(List.filled_by(3, i => Record { words: ["book"], stars: i + 1 }))
+  text = to_saved(saved)
+  from = text.lines()[0].size + 2
+  junk = each("", "\"", "\n", " ", "[[", "7")
+  for at in from..=from + text.lines()[2].size {
+    found = from_saved(text[..at] + junk + text[at + 1..]) else panic("any text can be read")
+    for name in ["Floor 0", "Floor 2"] {
+      expect found.records.get(named(name)) == saved.records.get(named(name))
+    }
+
+    expect found.records.size <= 3 and found.last_played == named("Floor 2")
+  }
+}
+
+test "a kitchen whose game is damaged is still listed" {
+  found = from_saved(to_saved(shelf_of([Record { stars: 3 }])).replace(":3", ":7"))
+  expect found is some(it) and it.records.get(named("Floor 0")) == Record {}
+}
