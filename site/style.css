@@ -69,7 +69,10 @@ body { background: none }
 
 .cheer i:nth-child(3n) { --reach: 14cqw }
 
-.notice { display: grid; place-content: center; justify-items: center; gap: 16px; min-height: 60dvh }
+.notice { display: grid; place-content: center; justify-items: center; gap: 16px; min-height: 60dvh; text-align: center }
+
+/* A name is shown just as it was typed. */
+.name { white-space: pre-wrap; overflow-wrap: anywhere }
 
 .table aside {
   display: flex;

@@ -5,6 +5,7 @@ import ./state/game
 import ./state/sound
 import ./views/chooser { Chooser }
 import ./views/help { Help }
+import ./views/notices { BadLink, Impassable, Scouting }
 import ./views/table { Table }
 
 with sound.Speaker = sound.WebAudio {}
@@ -37,15 +38,13 @@ view Page() {
         <span class="wide-only">"How to play"</span>
       </button>
     </header>
-    match game.stage {
-      :scouting => <main class="notice">
-        <span class="spinner"></span>
-        <p role="status">"The scouts are looking for a way through kitchen {game.number}…"</p>
-      </main>
-      :impassable => <main class="notice">
-        <p role="status">"The scouts found no way through this kitchen. Please choose another."</p>
-      </main>
-      :ready(current) => <Table current={current} key={current.puzzle.number}/>
+    match game.place {
+      :kitchen(id) => match game.stage {
+        :scouting => <Scouting id={id}/>
+        :impassable => <Impassable on.choose={@overlay = :kitchens}/>
+        :ready(current) => <Table current={current} key={current.puzzle.id}/>
+      }
+      :bad_link(problem) => <BadLink problem={problem} on.choose={@overlay = :kitchens}/>
     }
     if @overlay == some(:kitchens) { <Chooser on.close={@overlay = none}/> }
     if @overlay == some(:help) { <Help on.close={@overlay = none}/> }

@@ -2,6 +2,8 @@
 // it ahead, I back, N to its left and C to its right. D and A pull left and right at its front
 // corners.
 import test_tabs { BrowserTab, TestColor, becomes_true, css, open_blank_tab, open_tab, wait }
+import ./building/design { Design }
+import ./building/link
 
 pub fn open_kitchen(address: Str = "/") -> BrowserTab {
   tab = open_tab(address)
@@ -19,6 +21,8 @@ pub fn open_saved(progress: Str, address: Str = "/") -> BrowserTab {
   wait_for_scouts(tab)
   tab
 }
+
+pub fn link_to(design: Design) -> Text { "/?m={link.code_of(design)}" }
 
 pub fn wait_for_scouts(tab: BrowserTab) {
   expect becomes_true(5s, () => tab.count(css("#action")) == 1)

@@ -167,7 +167,15 @@ fn overlaps(wall: Wall, hole: Disc) -> Bool {
 // The square of a distance.
 fn squared(across: Int, down: Int) -> Int { across * across + down * down }
 
+pub spec fn is_built_from(kitchen: Kitchen, plan: Design) -> Bool {
+  kitchen.things == plan.pieces.map(it => it.thing()) + plans.skirting
+    and kitchen.start == plan.pose()
+    and kitchen.nest == plan.hole()
+    and kitchen.crew == plan.crew
+}
+
 pub fn kitchen_of(plan: Blueprint) -> Kitchen {
+  claim is_built_from(result, plan)
   claim never panics
 
   // There's always a delivery to make.

@@ -48,8 +48,8 @@ fn fingerprint(text: Str) -> Text { codec.hex(sha256(text)[..6]) }
 test "each number still deals the same crew, and the scouts still need as many words" {
   set_time_limit(300s)
   number = each(1..=last_number)
-  found = scout(number) else panic("the scouts gave up")
-  expect found.number == number and found.kitchen() == published(number).kitchen
+  found = scout(:numbered(number)) else panic("the scouts gave up")
+  expect found.id == :numbered(number) and found.kitchen() == published(number).kitchen
   expect found.par() == published(number).way_home.size
 }
 

@@ -1,5 +1,6 @@
 // Kitchens that are ready to play. The page can get one only from `scout`.
 import random
+import ../building/limits { Blueprint, kitchen_of }
 import ../rules/delivery { Delivery }
 import ../rules/kitchen { Kitchen }
 import ../scouts/search
@@ -16,29 +17,43 @@ const most_crews = 20
 // and each one after it is allowed one more.
 const brisk_words = 11
 
+// Which kitchen it is. A home-made one is known by all that's in it.
+pub type Id = numbered(Number) | home_made(Blueprint)
+
 // A Puzzle can't exist without words that get its cracker home.
-pub type Puzzle {
-  pub readonly number: Number,
-  pub readonly name: Text,
-  pub readonly route: Delivery,
-}
+pub type Puzzle { pub readonly id: Id, pub readonly name: Text, pub readonly route: Delivery }
   claim @route.is_home()
+  // In a home-made kitchen, those words were played in the very kitchen that was built.
+  claim if @id is :home_made(plan) { limits.is_built_from(@route.kitchen, plan) and @name == plan.name }
 
 pub fn Puzzle.kitchen(self) -> read Kitchen { @route.kitchen }
 
 // How many words the scouts needed.
 pub fn Puzzle.par(self) -> Size { @route.hauls.size }
 
+pub fn scout(id: Id) -> Puzzle? {
+  claim if result is some(found) { found.id == id }
+
+  match id {
+    :numbered(number) => scout_numbered(number)
+    :home_made(plan) => {
+      Puzzle { id, name: plan.name, route: try search.finish(Delivery(kitchen_of(plan))) }
+    }
+  }
+}
+
 // Deals one crew after another, until the scouts get the cracker home with one. A number always
 // gives the same kitchen.
-pub fn scout(number: Number) -> Puzzle? {
+fn scout_numbered(number: Number) -> Puzzle? {
+  claim if result is some(found) { found.id == :numbered(number) }
+
   plan = plan_for(number)
   var rng = random.new(number)
   for attempt in 0..most_crews {
     ants = crew.deal(edit rng, number > 2)
     kitchen = Kitchen { things: plan.things, start: plan.start, nest: plan.nest, crew: ants }
     route = search.finish(Delivery(kitchen), most_words: brisk_words + attempt) else continue
-    return Puzzle { number, name: plan.name, route }
+    return Puzzle { id: :numbered(number), name: plan.name, route }
   }
 
   none

@@ -1,4 +1,4 @@
-fn scouted(number: Number) -> Puzzle { scout(number) else panic("the scouts gave up") }
+fn scouted(number: Number) -> Puzzle { scout(:numbered(number)) else panic("the scouts gave up") }
 
 test "the scouts' words really get the cracker home, in every kitchen" {
   set_time_limit(300s)

@@ -2,7 +2,8 @@
 import router
 import worker
 import ../kitchens/attempt { Attempt }
-import ../kitchens/puzzle { Number, scout }
+import ../kitchens/puzzle { Id, scout }
+import ./address { Place }
 import ./draft
 import ./playback
 import ./saved
@@ -12,7 +13,8 @@ const cheering_time = 1.8s
 pub type Stage = scouting | impassable | ready(Attempt)
 pub type Replayed = player | scouts
 
-pub live number: Number = number_in_address() else saved.last_played()
+live named: Place? = address.named()
+pub live place: Place = @named else :kitchen(saved.last_played())
 pub var stage = Stage.scouting
 pub live current: Attempt? = if @stage is :ready(game) { game } else { none }
 
@@ -21,23 +23,25 @@ pub var has_arrived = false
 pub var replayed = Replayed.player
 pub live is_cheering = @has_arrived and celebrate.running
 
-fn number_in_address() -> Number? { Number.of(try (try router.query("kitchen")).to_int()) }
-
 // Any tab can change the kitchen last played, so only the address can keep this tab in its own.
 task name_kitchen {
-  run while number_in_address() is none
+  run while @named is none
 
-  router.replace(router.with_current_query("?kitchen={@number}"))
+  // A home-made kitchen's address is just its link.
+  id = saved.last_played()
+  router.replace(
+    if id is :numbered(_) { router.with_current_query(address.of(id)) } else { address.of(id) }
+  )
 }
 
 task open_kitchen {
-  restart on @number
+  restart on @place
 
   @stage = :scouting
   playback.clear()
   leave_replay()
   draft.set("")
-  wanted = @number
+  :kitchen(wanted) = @place else return
 
   // If the browser can't start a worker, the page waits for the scouts itself.
   scouted = await worker.run(() => scout(wanted)) else scout(wanted)

@@ -3,21 +3,53 @@
 import storage
 import ../kitchens/attempt { Attempt }
 import ../kitchens/progress { Progress, Record, from_saved }
-import ../kitchens/puzzle { Number }
+import ../kitchens/puzzle { Id }
 import ../kitchens/saving
+import ../kitchens/shelf { Shelf }
 import ./game
 
 live slot =
   storage.slot("progress", Progress {}, from_text: from_saved, on.outside_change: game.catch_up())
 
-pub fn record_of(number: Number) -> Record { @slot.value.record_of(number) }
+live home_made = storage.slot(
+  "home_made",
+  Shelf {},
+  from_text: shelf.from_saved,
+  to_text: shelf.to_saved,
+  on.outside_change: game.catch_up(),
+)
 
-pub fn last_played() -> Number { @slot.value.last_played }
+pub fn record_of(id: Id) -> Record {
+  match id {
+    :numbered(number) => @slot.value.record_of(number)
+    :home_made(plan) => @home_made.value.record_of(plan)
+  }
+}
 
-pub fn note_visit(number: Number) { @slot.change(it => it.last_played = number) }
+pub fn last_played() -> Id {
+  if @home_made.value.last_played is some(plan) { return :home_made(plan) }
+  :numbered(@slot.value.last_played)
+}
 
-pub fn newer_than(seen: Attempt) -> Attempt? { saving.newer_than(@slot.value, seen) }
+pub fn note_visit(id: Id) {
+  match id {
+    :numbered(number) => {
+      @slot.change(it => it.last_played = number)
+      @home_made.read_again()
+      if @home_made.value.last_played is not none { @home_made.change(it => it.last_played = none) }
+    }
+    :home_made(plan) => @home_made.change(it => it.note_visit(plan))
+  }
+}
+
+pub fn newer_than(seen: Attempt) -> Attempt? {
+  if seen.puzzle.id is :numbered(number) and not @slot.value.records.has(number) { return none }
+  saving.newer_than(record_of(seen.puzzle.id), seen)
+}
 
 pub fn keep(seen: Attempt, now: Attempt) -> Bool {
-  @slot.change(it => saving.keep(edit it, seen, now))
+  match seen.puzzle.id {
+    :numbered(number) => @slot.change(it => saving.keep(edit it, number, seen, now))
+    :home_made(plan) => @home_made.change(it => saving.keep_home_made(edit it, plan, seen, now))
+  }
 }

@@ -1,5 +1,6 @@
 import json
 import test_tabs { css, role, wait }
+import ../kitchens/puzzle { Number }
 import ../player {
   color_at, get_home, open_kitchen, open_saved, play, played, shows_cracker_at, wait_for_scouts,
   way_home,

@@ -10,7 +10,7 @@ import ../state/saved
 import ./stars { Stars }
 
 pub view Chooser(on.close) {
-  var round: Int = (game.number - 1) / plans.all.size
+  var round: Int = if game.place is :kitchen(:numbered(it)) { (it - 1) / plans.all.size } else { 0 }
   live first = @round * plans.all.size + 1
   live last = @first + plans.all.size - 1
 
@@ -45,9 +45,13 @@ pub view Chooser(on.close) {
 
 view Choice(number: Number, on.choose) {
   live plan = plan_for(number)
-  live record = saved.record_of(number)
+  live record = saved.record_of(:numbered(number))
 
-  <a href="?kitchen={number}" aria-current={number == game.number} on.click={on.choose()}>
+  <a
+    href="?kitchen={number}"
+    aria-current={game.place == :kitchen(:numbered(number))}
+    on.click={on.choose()}
+  >
     <canvas
       width="450"
       height="300"

@@ -31,8 +31,8 @@ pub view Finish(current: Attempt) {
       <p>{comparison(current.delivery.hauls.size, current.puzzle.par())}</p>
       if current.stars() < 3 { <p class="muted">{next_star(current.stars())}</p> }
     </div>
-    if current.puzzle.number < last_number {
-      <a class="button primary" href="?kitchen={current.puzzle.number + 1}">
+    if current.puzzle.id is :numbered(number) and number < last_number {
+      <a class="button primary" href="?kitchen={number + 1}">
         "Next kitchen" <Icon name={icons.arrow_right}/>
       </a>
     }

@@ -20,6 +20,6 @@ pub view History() {
 }
 
 fn heading(count: Size, whose: game.Replayed) -> Text {
-  if whose == :scouts { return "The scouts' {count} words" }
+  if whose == :scouts { return "The scouts' {count.with_noun("word", "words")}" }
   if count == 0 { "No words yet" } else { count.with_noun("word", "words") }
 }

@@ -22,9 +22,10 @@ pub view Table(current: Attempt) {
     <Counter kitchen={current.delivery.kitchen}/>
     <aside>
       <hgroup>
-        <h2>{current.puzzle.name}</h2>
+        <h2 class="name" dir="auto">{current.puzzle.name}</h2>
         <p>
-          "Kitchen {current.puzzle.number}. The scouts got home in {current.puzzle.par()} words."
+          if current.puzzle.id is :numbered(number) { "Kitchen {number}. " } else { "Home-made. " }
+          "The scouts got home in {current.puzzle.par().with_noun("word", "words")}."
         </p>
       </hgroup>
       if game.has_arrived {

@@ -1,0 +1,23 @@
+// What the page's address names, and the addresses that it can have.
+import router
+import ../building/link { Problem }
+import ../kitchens/puzzle { Id, Number }
+
+pub type Place = kitchen(Id) | bad_link(Problem)
+
+// A home-made kitchen's parameter has one letter, so that a link is known for one however short
+// it's cut.
+pub fn named() -> Place? {
+  if router.query("m") is some(code) {
+    return Place.kitchen(:home_made(link.blueprint_in(code))) catch problem { :bad_link(problem) }
+  }
+
+  :kitchen(:numbered(try Number.of(try (try router.query("kitchen")).to_int())))
+}
+
+pub fn of(id: Id) -> Href {
+  match id {
+    :numbered(number) => "?kitchen={number}"
+    :home_made(plan) => "?m={link.code_of(plan)}"
+  }
+}
