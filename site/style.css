@@ -173,7 +173,7 @@ body { background: none }
 
 .finish { display: grid; gap: 12px }
 .finish strong { font: 800 1.5rem var(--font-heading) }
-.finish .button { height: 44px }
+.finish :is(.button, .copy-link) { height: 44px }
 .finish .segmented { display: flex; width: auto }
 .finish .segmented button { flex: 1 }
 .stars { display: flex; gap: 0.1em; color: light-dark(#b9ad98, #6f6354) }
@@ -181,6 +181,9 @@ body { background: none }
 .stars .earned { color: #d99100 }
 .stars .earned svg { fill: #ffc833 }
 .finish .stars { margin-bottom: 4px; font-size: 1.75rem }
+
+.copied { color: var(--muted-foreground); text-align: center }
+.copied:empty { position: absolute }
 
 .transport { display: flex; align-items: center; gap: 10px }
 .transport input { flex: 1; min-width: 0 }

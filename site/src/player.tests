@@ -24,6 +24,13 @@ pub fn open_saved(progress: Str, address: Str = "/") -> BrowserTab {
 
 pub fn link_to(design: Design) -> Text { "/?m={link.code_of(design)}" }
 
+// The link that was copied, without its scheme and host.
+pub fn copied_address(tab: BrowserTab) -> Text {
+  whole = tab.copied() else panic("nothing was copied")
+  expect whole.starts_with("http")
+  "/" + whole.split('/').list()[3..].join("/")
+}
+
 pub fn wait_for_scouts(tab: BrowserTab) {
   expect becomes_true(5s, () => tab.count(css("#action")) == 1)
 }

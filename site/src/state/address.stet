@@ -1,5 +1,7 @@
 // What the page's address names, and the addresses that it can have.
+import browser
 import router
+import ../building/limits { Blueprint }
 import ../building/link { Problem }
 import ../kitchens/puzzle { Id, Number }
 
@@ -20,4 +22,9 @@ pub fn of(id: Id) -> Href {
     :numbered(number) => "?kitchen={number}"
     :home_made(plan) => "?m={link.code_of(plan)}"
   }
+}
+
+// The whole link, to send to a friend.
+pub fn whole_link(plan: Blueprint) -> Text {
+  "{window.origin}{router.url.cut('?').0.cut('#').0}{of(:home_made(plan))}"
 }

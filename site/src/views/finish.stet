@@ -4,6 +4,7 @@ import ../kitchens/attempt { Attempt }
 import ../kitchens/puzzle { last_number }
 import ../state/game
 import ../state/playback
+import ./copy_link { CopyLink }
 import ./stars { Stars }
 
 pub view Finish(current: Attempt) {
@@ -36,6 +37,7 @@ pub view Finish(current: Attempt) {
         "Next kitchen" <Icon name={icons.arrow_right}/>
       </a>
     }
+    if current.puzzle.id is :home_made(plan) { <CopyLink plan={plan} is_primary/> }
     <div class="segmented" role="group" aria-label="Whose delivery to replay">
       <button aria-pressed={game.replayed == :player} on.click={game.replay(:player)}>
         "Your delivery"
