@@ -194,12 +194,16 @@ body { background: none }
 .chooser { width: min(960px, 100vw - 24px); max-width: none }
 .chooser header { display: flex; align-items: center; gap: 6px; margin-bottom: 12px }
 .chooser h2 { margin: 0 auto 0 0 }
-.chooser nav { display: grid; grid-template-columns: repeat(auto-fill, minmax(min(190px, 45%), 1fr)); gap: 6px }
+.chooser :is(nav, ul) { display: grid; grid-template-columns: repeat(auto-fill, minmax(min(190px, 45%), 1fr)); gap: 6px }
 .chooser a { display: grid; align-content: start; gap: 4px; padding: 8px; border-radius: 12px; color: inherit; text-decoration: none }
 .chooser a:hover { background: var(--muted) }
 .chooser a[aria-current="true"] { box-shadow: inset 0 0 0 2px var(--primary) }
 .chooser canvas { width: 100%; border-radius: 6px }
 .chooser .result { display: flex; align-items: center; gap: 8px }
+.home-made { margin-top: 12px; padding-top: 16px; border-top: 1px solid var(--border); outline: none }
+.home-made :is(ul, li, p) { margin: 0; padding: 0; list-style: none }
+.home-made li { display: grid; grid-template-rows: 1fr auto }
+.home-made li > button { justify-self: start; color: var(--muted-foreground) }
 
 .help { width: min(540px, 100vw - 24px); max-width: none }
 .help li + li { margin-top: 8px }

@@ -2,6 +2,7 @@ import icons { Icon }
 import widgets/dialog
 import ./state/draft
 import ./state/game
+import ./state/saved
 import ./state/sound
 import ./views/chooser { Chooser }
 import ./views/help { Help }
@@ -9,6 +10,9 @@ import ./views/notices { BadLink, Impassable, Scouting }
 import ./views/table { Table }
 
 with sound.Speaker = sound.WebAudio {}
+
+// Nothing forgets a home-made kitchen without asking first.
+claim before saved.forget(_) { dialog.confirm returned true }
 
 type Overlay = kitchens | help
 

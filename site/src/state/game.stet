@@ -1,6 +1,7 @@
 // The kitchen that's being played, and what the player can do in it.
 import router
 import worker
+import ../building/limits { Blueprint }
 import ../kitchens/attempt { Attempt }
 import ../kitchens/puzzle { Id, scout }
 import ./address { Place }
@@ -53,6 +54,12 @@ task open_kitchen {
   record = saved.record_of(wanted)
   show(Attempt.resume(found, record.words, record.had_hint))
   saved.note_visit(wanted)
+}
+
+// The address can't go on naming a kitchen that's been removed, or a reload would bring it back.
+pub fn remove(plan: Blueprint) {
+  saved.forget(plan)
+  if @place == :kitchen(:home_made(plan)) { router.replace(address.of(saved.last_played())) }
 }
 
 // Another tab may be playing the same kitchen.

@@ -1,6 +1,7 @@
 // The player's progress, which is kept in the browser. Only words are saved, and never a position,
 // so a saved game has to go through the rules again when it's opened.
 import storage
+import ../building/limits { Blueprint }
 import ../kitchens/attempt { Attempt }
 import ../kitchens/progress { Progress, Record, from_saved }
 import ../kitchens/puzzle { Id }
@@ -18,6 +19,8 @@ live home_made = storage.slot(
   to_text: shelf.to_saved,
   on.outside_change: game.catch_up(),
 )
+
+pub live home_made_kitchens: List<Blueprint> = @home_made.value.newest_first()
 
 pub fn record_of(id: Id) -> Record {
   match id {
@@ -41,6 +44,8 @@ pub fn note_visit(id: Id) {
     :home_made(plan) => @home_made.change(it => it.note_visit(plan))
   }
 }
+
+pub fn forget(plan: Blueprint) { @home_made.change(it => it.remove(plan)) }
 
 pub fn newer_than(seen: Attempt) -> Attempt? {
   if seen.puzzle.id is :numbered(number) and not @slot.value.records.has(number) { return none }

@@ -1,10 +1,15 @@
-// A dialog for choosing a kitchen, with one round of the floor plans at a time.
+// A dialog for choosing a kitchen, with one round of the floor plans at a time, and then the
+// home-made kitchens.
 import browser
 import icons { Icon }
 import widgets/dialog
+import ../building/limits { Blueprint }
 import ../kitchens/plans
-import ../kitchens/puzzle { Number, last_number, plan_for }
+import ../kitchens/puzzle { Id, Number, last_number, plan_for }
 import ../picture/scenery
+import ../rules/cracker { Disc }
+import ../rules/kitchen { Thing }
+import ../state/address
 import ../state/game
 import ../state/saved
 import ./stars { Stars }
@@ -38,27 +43,100 @@ pub view Chooser(on.close) {
       </button>
     </header>
     <nav>
-      for number in @first..=@last { <Choice number={Number(number)} on.choose={on.close()}/> }
+      for number in @first..=@last {
+        plan = plan_for(Number(number))
+        <Choice
+          id={:numbered(Number(number))}
+          title="{number}. {plan.name}"
+          things={plan.things}
+          nest={plan.nest}
+          on.choose={on.close()}
+        />
+      }
     </nav>
+    <HomeMade on.choose={on.close()}/>
   </dialog.Dialog>
 }
 
-view Choice(number: Number, on.choose) {
-  live plan = plan_for(number)
-  live record = saved.record_of(:numbered(number))
+// Each picture takes time and memory, so these too are shown a few at a time.
+view HomeMade(on.choose) {
+  var wanted_page = 0
+  live pages = saved.home_made_kitchens.chunks(plans.all.size).list()
 
-  <a
-    href="?kitchen={number}"
-    aria-current={game.place == :kitchen(:numbered(number))}
-    on.click={on.choose()}
-  >
+  // The last page goes when its last kitchen is removed.
+  live page = min(@wanted_page, @pages.size - 1)
+
+  <section class="home-made" aria-label="Home-made" tabindex="-1">
+    <header>
+      <h2>"Home-made"</h2>
+      if @pages.size > 1 {
+        <button
+          class="icon"
+          aria-label="Newer kitchens"
+          disabled={@page == 0}
+          on.click={@wanted_page = @page - 1}
+        >
+          <Icon name={icons.chevron_left}/>
+        </button>
+        <button
+          class="icon"
+          aria-label="Older kitchens"
+          disabled={@page == @pages.size - 1}
+          on.click={@wanted_page = @page + 1}
+        >
+          <Icon name={icons.chevron_right}/>
+        </button>
+      }
+    </header>
+    if @pages.get(@page) is some(shown) {
+      <ul>
+        for plan in shown key plan {
+          <li>
+            <Choice
+              id={:home_made(plan)}
+              title={plan.name}
+              things={plan.things()}
+              nest={plan.hole()}
+              on.choose={on.choose()}
+            />
+            <button
+              class="ghost small"
+              aria-label="Remove {plan.name}"
+              on.click={await remove(plan)}
+            >
+              <Icon name={icons.trash_2}/>"Remove"
+            </button>
+          </li>
+        }
+      </ul>
+    } else {
+      <p class="muted">"None yet. Choose Build to make one, or open a friend's link."</p>
+    }
+  </section>
+}
+
+fn remove(plan: Blueprint) {
+  is_sure = await dialog.confirm(
+    "Remove “{plan.name}”?",
+    detail: "Its words and stars will be forgotten too. Only its link can bring the kitchen back.",
+    accept: "Remove it",
+    is_destructive: true,
+  )
+
+  if is_sure { game.remove(plan) }
+}
+
+view Choice(id: Id, title: Str, things: List<Thing>, nest: Disc, on.choose) {
+  live record = saved.record_of(id)
+
+  <a href={address.of(id)} aria-current={game.place == :kitchen(id)} on.click={on.choose()}>
     <canvas
       width="450"
       height="300"
       aria-hidden="true"
-      on.mount={scenery.keep_painted(element, @plan.things, @plan.nest)}
+      on.mount={scenery.keep_painted(element, things, nest)}
     ></canvas>
-    <strong>"{number}. {@plan.name}"</strong>
+    <strong class="name" dir="auto">{title}</strong>
     <span class="result">
       <Stars count={@record.stars}/>
       if @record.fewest_words is some(count) { <small>{count.with_noun("word", "words")}</small> }

@@ -1,5 +1,8 @@
-import test_tabs { css, role, wait }
-import ../player { get_home, open_kitchen, play, way_home }
+import test_tabs { BrowserTab, css, open_blank_tab, role, wait }
+import ../building/design { Design, Spot }
+import ../building/samples { bare_floor }
+import ../kitchens/shelf { Shelf }
+import ../player { get_home, link_to, open_kitchen, play, played, wait_for_scouts, way_home }
 
 with test_tabs
 
@@ -33,4 +36,74 @@ test "the chooser opens at the round being played, and ends at the last kitchen"
   tab = open_kitchen("/?kitchen=57")
   tab.click("Kitchens")
   expect tab.is_visible("Kitchens 57 to 64") and tab.is_disabled("Later kitchens")
+}
+
+fn home_made(tab: BrowserTab) -> List<Text> { tab.texts(css(".home-made a")) }
+
+fn remove_at(tab: BrowserTab, place: Int) {
+  tab.click(css(".home-made li:nth-child({place}) button"))
+  tab.click("Remove it")
+}
+
+test "home-made kitchens are listed newest first, and Remove asks and then forgets just one" {
+  set_time_limit(120s)
+  moved = Design { ..bare_floor(), nest: Spot { x: 461, y: 300 } }
+  tab = open_kitchen(link_to(bare_floor()))
+  play(tab, ["book"])
+  tab.visit(link_to(moved))
+  wait_for_scouts(tab)
+  play(tab, ["book", "look", "hook", "zoo"])
+  tab.visit(link_to(bare_floor()))
+  wait_for_scouts(tab)
+  tab.click("Kitchens")
+  expect home_made(tab) == ["Bare Floor 4 words", "Bare Floor"]
+  expect tab.count(css(".home-made li:first-child .earned")) == 3
+  tab.click(css(".home-made li:first-child button"))
+  expect tab.is_visible("Remove “Bare Floor”?")
+  tab.press("escape")
+  expect home_made(tab).size == 2
+  remove_at(tab, 1)
+  expect home_made(tab) == ["Bare Floor"] and played(tab) == ["book"]
+  tab.visit(link_to(moved))
+  wait_for_scouts(tab)
+  tab.click("Kitchens")
+  expect played(tab) == [] and home_made(tab) == ["Bare Floor", "Bare Floor"]
+  tab.click(css(".home-made li:last-child a"))
+  wait_for_scouts(tab)
+  expect played(tab) == ["book"] and tab.count(role(:dialog)) == 0
+}
+
+test "a kitchen that's removed while it's shown gives way, and no tab brings its words back" {
+  set_time_limit(120s)
+  tab = open_kitchen("/?kitchen=2")
+  tab.visit(link_to(bare_floor()))
+  wait_for_scouts(tab)
+  play(tab, ["book"])
+  other = open_kitchen(link_to(bare_floor()))
+  tab.click("Kitchens")
+  remove_at(tab, 1)
+  tab.reload()
+  wait_for_scouts(tab)
+  tab.click("Kitchens")
+  expect tab.address() == "/?kitchen=2" and home_made(tab) == []
+  expect played(other) == []
+  play(other, ["zoo"])
+  expect played(other) == ["zoo"] and home_made(tab) == ["Bare Floor"]
+}
+
+test "many home-made kitchens are shown eight at a time" {
+  var many = Shelf {}
+  for i in 1..=9 {
+    many.note_visit(Blueprint(Design { ..bare_floor(), name: "{i}" }))
+  }
+
+  tab = open_blank_tab()
+  tab.store(:local, "home_made", shelf.to_saved(many))
+  tab.visit("/?kitchen=1")
+  tab.click("Kitchens")
+  expect home_made(tab).join("") == "98765432" and tab.is_disabled("Newer kitchens")
+  tab.click("Older kitchens")
+  expect home_made(tab) == ["1"] and tab.is_disabled("Older kitchens")
+  remove_at(tab, 1)
+  expect home_made(tab).join("") == "98765432" and not tab.is_visible("Older kitchens")
 }
