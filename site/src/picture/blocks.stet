@@ -60,7 +60,7 @@ pub fn cereal(pen: CanvasRenderingContext2D, long: F64, short: F64) {
   }
 
   oval(pen, 0.0, 0.0, long * 0.36, short * 0.22, "#fff4d6")
-  label(pen, "OATIES", 0.0, 0.0, long * 0.15, "#c93f32")
+  label(pen, "OATIES", 0.0, 0.0, min(long * 0.15, short * 0.25), "#c93f32")
 }
 
 pub fn eggs(pen: CanvasRenderingContext2D, long: F64, short: F64) {

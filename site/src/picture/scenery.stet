@@ -83,7 +83,28 @@ fn paint_block(pen: CanvasRenderingContext2D, look: Look, block: Block) {
   (wide, tall) = (F64(block.right - block.left), F64(block.bottom - block.top))
   (long, short) = (max(wide, tall), min(wide, tall))
   angle = if tall > wide { -tau / 4.0 } else { 0.0 }
-  placed(pen, F64(block.left) + wide / 2.0, F64(block.top) + tall / 2.0, angle, () => match look {
+
+  // A small one is painted as a miniature of a larger, so that its details stay inside it.
+  (least_long, least_short) = room_for_details(look)
+  scale = min(min(long / least_long, short / least_short), 1.0)
+  placed(pen, F64(block.left) + wide / 2.0, F64(block.top) + tall / 2.0, angle, () => {
+    pen.scale(scale, scale)
+    paint_level(pen, look, long / scale, short / scale)
+  })
+}
+
+table room_for_details(look: Look) -> (F64, F64) {
+  :board     => (100.0, 60.0)
+  :sponge    => (50.0, 50.0)
+  :chocolate => (240.0, 44.0)
+  :butter    => (130.0, 56.0)
+  :cereal    => (60.0, 60.0)
+  :eggs      => (50.0, 50.0)
+  else       => (1.0, 1.0)
+}
+
+fn paint_level(pen: CanvasRenderingContext2D, look: Look, long: F64, short: F64) {
+  match look {
     :board => blocks.board(pen, long, short)
     :sponge => blocks.sponge(pen, long, short)
     :chocolate => blocks.chocolate(pen, long, short)
@@ -92,7 +113,7 @@ fn paint_block(pen: CanvasRenderingContext2D, look: Look, block: Block) {
     :eggs => blocks.eggs(pen, long, short)
     :sugar => blocks.sugar(pen, long, short)
     else => slab(pen, 0.0, 0.0, long, short, 5.0, "#7a5233")
-  })
+  }
 }
 
 fn paint_disc(pen: CanvasRenderingContext2D, look: Look, disc: Disc) {

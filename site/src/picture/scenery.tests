@@ -2,8 +2,10 @@
 // round. Later kitchens repeat those 16.
 import math { tau }
 import test_tabs { TestColor }
+import ../building/design { Design, Piece, Spot, is_round }
+import ../building/samples { bare_floor, piece }
 import ../kitchens/published { published }
-import ../player { Canvas, hex, open_kitchen }
+import ../player { Canvas, hex, link_to, open_kitchen }
 import ../rules/cracker { Wall }
 import ../rules/kitchen { Kitchen }
 
@@ -122,6 +124,40 @@ test "every wall and nest is painted where the rules have it, and the rest is ba
   for (x, y) in floor {
     if is_bare(kitchen, x, y) and not is_floor(canvas.at(x, y)) {
       wrong.push("floor at {x}, {y} is {hex(canvas.at(x, y))}")
+    }
+  }
+
+  expect wrong == []
+}
+
+// The smallest, the longest and the thinnest, a square and a large one.
+fn at_every_size(look: Look) -> List<Piece> {
+  squares = [
+    piece(look, 100, 100, 130, 130),
+    piece(look, 200, 100, 270, 170),
+    piece(look, 480, 100, 860, 480),
+  ]
+  if is_round(look) { return squares }
+  squares
+    + [piece(look, 20, 30, 880, 60), piece(look, 30, 80, 60, 580), piece(look, 340, 100, 370, 145)]
+}
+
+test "each kind of thing fills its wall and no more, at any size" {
+  set_time_limit(240s)
+  look = Look.all[each(1..=12)]
+  design = Design {
+    ..bare_floor(),
+    pieces: at_every_size(look),
+    start: Spot { x: 180, y: 400 },
+    nest: Spot { x: 340, y: 400 },
+  }
+
+  canvas = Canvas(open_kitchen(link_to(design)), "#scenery")
+  var wrong = List<Text>()
+  for edge in design.pieces.flat_map(it => edges_of(it.wall())) {
+    ((x, y), (bare_x, bare_y)) = (edge.moved_out(-margin), edge.moved_out(margin))
+    if is_floor(canvas.at(x, y)) or not is_floor(canvas.at(bare_x, bare_y)) {
+      wrong.push("{x}, {y}")
     }
   }
 
