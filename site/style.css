@@ -20,7 +20,7 @@ body { background: none }
 }
 
 .page > header hgroup { display: flex; flex-wrap: wrap; align-items: baseline; gap: 0 14px; margin-right: auto }
-.page > header p { margin: 0; color: var(--muted-foreground) }
+.page > header hgroup p { margin: 0; color: var(--muted-foreground) }
 .page h1 { margin: 0; font-size: 1.5rem; font-weight: 800 }
 .page h2 { font-family: var(--font-heading) }
 
@@ -191,6 +191,19 @@ body { background: none }
 .tools { display: flex; flex-wrap: wrap; gap: 8px }
 .tools > * { flex: auto }
 
+.bench { display: grid; gap: 12px; container-type: inline-size }
+.worktop { position: relative; display: grid; overflow: clip; border-radius: 12px }
+.worktop canvas { grid-area: 1 / 1; width: 100% }
+
+.workshop aside > header { display: flex; align-items: center; justify-content: space-between }
+.workshop label { margin: 0 }
+
+.trial { display: flex; flex-direction: column; gap: 8px; padding-top: 14px; border-top: 1px solid var(--border) }
+.trial .tools > :is(button, a) { height: 44px }
+.trial .spinner { margin-right: 8px; vertical-align: middle }
+.trial .copied { flex-basis: 100% }
+.faults { display: block; max-height: 7.5em; margin: 0; overflow-y: auto; list-style: none }
+
 .chooser { width: min(960px, 100vw - 24px); max-width: none }
 .chooser header { display: flex; align-items: center; gap: 6px; margin-bottom: 12px }
 .chooser h2 { margin: 0 auto 0 0 }
@@ -212,7 +225,7 @@ body { background: none }
 @media (max-width: 860px) {
   .page { padding: 0 8px 8px }
   .page > header { min-height: 52px; gap: 4px }
-  .page > header p { display: none }
+  .page > header hgroup p { display: none }
   .page h1 { font-size: 1rem }
   .table { grid-template-columns: minmax(0, max(360px, 90dvh)); gap: 8px }
   .table aside { padding: 12px; gap: 10px }

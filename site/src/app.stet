@@ -1,13 +1,16 @@
 import icons { Icon }
 import widgets/dialog
+import ./state/builder
 import ./state/draft
 import ./state/game
 import ./state/saved
 import ./state/sound
+import ./views/build_button { BuildButton }
 import ./views/chooser { Chooser }
 import ./views/help { Help }
 import ./views/notices { BadLink, Impassable, Scouting }
 import ./views/table { Table }
+import ./views/workshop { Workshop }
 
 with sound.Speaker = sound.WebAudio {}
 
@@ -37,6 +40,7 @@ view Page() {
         <Icon name={icons.layout_grid}/>
         <span class="wide-only">"Kitchens"</span>
       </button>
+      <BuildButton/>
       <button aria-label="How to play" on.click={@overlay = :help}>
         <Icon name={icons.circle_help}/>
         <span class="wide-only">"How to play"</span>
@@ -48,6 +52,7 @@ view Page() {
         :impassable => <Impassable on.choose={@overlay = :kitchens}/>
         :ready(current) => <Table current={current} key={current.puzzle.id}/>
       }
+      :builder => if builder.design is some(design) { <Workshop design={design}/> }
       :bad_link(problem) => <BadLink problem={problem} on.choose={@overlay = :kitchens}/>
     }
     if @overlay == some(:kitchens) { <Chooser on.close={@overlay = none}/> }

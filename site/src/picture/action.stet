@@ -1,7 +1,9 @@
 // Everything in the picture that moves, from the bottom layer to the top.
 import browser
+import ../rules/ant { Ant }
 import ../rules/delivery { Delivery }
 import ../rules/film { Frame }
+import ../rules/geometry { Pose }
 import ../rules/haul { Haul }
 import ./brush
 import ./bump
@@ -27,4 +29,11 @@ pub fn paint(pen: CanvasRenderingContext2D, scene: Scene) {
   }
 
   load.paint_letters(pen, kitchen.crew, scene.frame.pose)
+}
+
+pub fn paint_at_rest(pen: CanvasRenderingContext2D, pose: Pose, crew: [Ant]) {
+  brush.wipe(pen)
+  load.paint_cracker(pen, pose)
+  load.paint_crew(pen, crew, Frame { pose, pull: none })
+  load.paint_letters(pen, crew, pose)
 }

@@ -17,7 +17,7 @@ pub fn keep_painted(canvas: HTMLCanvasElement, take things: List<Thing>, nest: D
   canvas.on_contextrestored(_ => paint(pen, things, nest))
 }
 
-fn paint(pen: CanvasRenderingContext2D, things: [Thing], nest: Disc) {
+pub fn paint(pen: CanvasRenderingContext2D, things: [Thing], nest: Disc) {
   brush.wipe(pen)
   paint_tiles(pen)
   placed(pen, F64(nest.x), F64(nest.y), 0.0, () => paint_nest(pen, F64(nest.radius)))

@@ -4,8 +4,11 @@ import router
 import ../building/limits { Blueprint }
 import ../building/link { Problem }
 import ../kitchens/puzzle { Id, Number }
+import ./builder
 
-pub type Place = kitchen(Id) | bad_link(Problem)
+pub type Place = kitchen(Id) | bad_link(Problem) | builder
+
+pub const of_builder: Href = "?kitchen=draft"
 
 // A home-made kitchen's parameter has one letter, so that a link is known for one however short
 // it's cut.
@@ -14,7 +17,9 @@ pub fn named() -> Place? {
     return Place.kitchen(:home_made(link.blueprint_in(code))) catch problem { :bad_link(problem) }
   }
 
-  :kitchen(:numbered(try Number.of(try (try router.query("kitchen")).to_int())))
+  kitchen = try router.query("kitchen")
+  if kitchen == "draft" and builder.design is not none { return :builder }
+  :kitchen(:numbered(try Number.of(try kitchen.to_int())))
 }
 
 pub fn of(id: Id) -> Href {

@@ -1,0 +1,29 @@
+// What the builder's page tests share.
+import test_tabs { BrowserTab, becomes_true, css }
+import ./player { open_kitchen, wait_for_scouts }
+
+pub fn open_builder(address: Str = "/") -> BrowserTab {
+  tab = open_kitchen(address)
+  tab.click("Build")
+  tab
+}
+
+pub fn news(tab: BrowserTab) -> Text { tab.texts(css(".news")).join(" ") }
+
+// Returns what they report.
+pub fn send_scouts(tab: BrowserTab) -> Text {
+  tab.click("Send the scouts")
+  expect becomes_true(5s, () => not news(tab).contains("looking"))
+  news(tab)
+}
+
+pub fn is_offered(tab: BrowserTab) -> Bool {
+  expect tab.is_visible("Play") == tab.is_visible("Copy link")
+  tab.is_visible("Play")
+}
+
+pub fn scout_and_play(tab: BrowserTab) {
+  _ = send_scouts(tab)
+  tab.click("Play")
+  wait_for_scouts(tab)
+}

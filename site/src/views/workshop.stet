@@ -1,0 +1,93 @@
+// The screen on which a kitchen is built: the picture, and the panel beside it.
+import icons { Icon }
+import ../building/design { Design }
+import ../building/wording
+import ../state/address
+import ../state/builder
+import ../state/saved
+import ../state/trial
+import ./copy_link { CopyLink }
+import ./worktop { Worktop }
+
+pub view Workshop(design: Design) {
+  <main class="table workshop">
+    <section class="bench">
+      <Worktop design={design}/>
+    </section>
+    <aside>
+      <header>
+        <h2>"Build a kitchen"</h2>
+        <a
+          class="button icon ghost"
+          aria-label="Close the builder"
+          href={address.of(saved.last_played())}
+        >
+          <Icon name={icons.x}/>
+        </a>
+      </header>
+      <label>
+        "Name"
+        <input
+          dir="auto"
+          autocomplete="off"
+          aria-invalid={builder.faults.any(it => it is :unnamed | :long_name)}
+          value={design.name}
+          on.input={builder.rename(value)}
+          on.blur={builder.end(:naming)}
+        />
+      </label>
+      <Trial design={design}/>
+    </aside>
+  </main>
+}
+
+view Trial(design: Design) {
+  <footer class="trial">
+    <div class="tools">
+      <button disabled={not builder.can_undo} on.click={builder.undo_edit()}>
+        <Icon name={icons.undo_2}/>"Undo"
+      </button>
+      <button
+        class.primary={trial.news is not :got_home(_, _)}
+        disabled={not builder.faults.is_empty()}
+        on.click={trial.send()}
+      >
+        <Icon name={icons.footprints}/>"Send the scouts"
+      </button>
+    </div>
+    <div class="news" role="status">
+      if builder.faults.is_empty() {
+        <News/>
+      } else {
+        <ul class="alert danger faults">
+          for i, fault in builder.faults key i { <li>{wording.reason(fault, design)}</li> }
+        </ul>
+      }
+    </div>
+    if trial.news is :got_home(plan, _) {
+      <div class="tools offers">
+        <a
+          class="button primary"
+          href={address.of(:home_made(plan))}
+          on.click={builder.note_played(plan)}
+        >
+          <Icon name={icons.play}/>"Play"
+        </a>
+        <CopyLink plan={plan}/>
+      </div>
+    }
+  </footer>
+}
+
+view News() {
+  match trial.news {
+    :unsent => <p class="muted">"Once the scouts get through, you can play it and send it."</p>
+    :out => <p class="muted"><span class="spinner"></span>"The scouts are looking for a way…"</p>
+    :gave_up => <p class="alert warning">
+      "The scouts gave up. Try wider gaps, or handier letters."
+    </p>
+    :got_home(_, count) => <p class="alert success">
+      "The scouts got home in {count.with_noun("word", "words")}."
+    </p>
+  }
+}

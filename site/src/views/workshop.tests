@@ -1,0 +1,113 @@
+import test_tabs { css, open_tab, role, wait }
+import ../maker { is_offered, news, open_builder, scout_and_play, send_scouts }
+import ../player { copied_address, open_kitchen, play, played, wait_for_scouts, way_home }
+
+with test_tabs
+
+test "a renamed copy is scouted, played and sent, and leaves its original alone" {
+  set_time_limit(120s)
+  name = "Zoë & Al's #1 <b>"
+  tab = open_kitchen()
+  play(tab, ["chess"])
+  tab.click("Build")
+  tab.type("Name", name)
+  expect not is_offered(tab) and send_scouts(tab) == "The scouts got home in 6 words."
+  tab.click("Copy link")
+  from_builder = copied_address(tab)
+  tab.click("Play")
+  wait_for_scouts(tab)
+  play(tab, way_home)
+  wait(7s)
+  expect tab.is_visible("Home in 5 words!") and tab.is_visible(role(:img, "3 of 3 stars"))
+  tab.press("tab")
+  tab.press("enter")
+  expect copied_address(tab) == from_builder and tab.address() == from_builder
+
+  friend = open_tab(from_builder, browser: "friend")
+  wait_for_scouts(friend)
+  expect friend.texts(css("aside h2")) == [name] and played(friend) == []
+
+  tab.visit("/?kitchen=1")
+  wait_for_scouts(tab)
+  tab.click("Kitchens")
+  expect played(tab) == ["chess"] and tab.count(css(".chooser nav .earned")) == 0
+}
+
+test "an edit withdraws Play and Copy link, even if it's made while the scouts are out" {
+  tab = open_builder()
+  _ = send_scouts(tab)
+  expect is_offered(tab)
+  tab.type("Name", "Another")
+  expect not is_offered(tab)
+  tab.click("Send the scouts")
+  expect news(tab) == "The scouts are looking for a way…"
+  tab.type("Name", "A third")
+  wait(2s)
+  expect not is_offered(tab)
+  _ = send_scouts(tab)
+  expect is_offered(tab)
+}
+
+test "a reload keeps the builder and its draft, and Undo takes back a whole go at a field" {
+  tab = open_builder()
+  expect tab.is_disabled("Undo")
+  tab.type("Name", "Mine")
+  tab.press("tab")
+  tab.type("Name", "All mine")
+  tab.click("Undo")
+  expect tab.value("Name") == "Mine"
+  tab.reload()
+  expect tab.value("Name") == "Mine" and tab.is_disabled("Undo")
+  tab.click("Close the builder")
+  wait_for_scouts(tab)
+  expect tab.address() == "/?kitchen=1"
+}
+
+test "the builder's address gives the kitchen last played, if there's no draft that can be read" {
+  tab = open_builder("/?kitchen=2")
+  tab.store(:local, "draft", each<Text?>(none, `{"design":7}`), is_heard: false)
+  tab.reload()
+  wait_for_scouts(tab)
+  expect tab.address() == "/?kitchen=2"
+}
+
+test "Build asks only before it replaces edits that haven't been played" {
+  set_time_limit(120s)
+  tab = open_builder()
+  tab.back()
+  wait_for_scouts(tab)
+  tab.click("Build")
+  tab.type("Name", "Mine")
+  tab.visit("/?kitchen=2")
+  wait_for_scouts(tab)
+  tab.click("Build")
+  expect tab.is_visible("Replace your draft?")
+  tab.press("escape")
+  expect tab.is_visible("Your word") and tab.count(role(:dialog)) == 0
+  tab.click("Build")
+  tab.click("Open my draft")
+  expect tab.value("Name") == "Mine" and tab.count(role(:dialog)) == 0
+  scout_and_play(tab)
+  tab.click("Build")
+  tab.type("Name", "Mine too")
+  tab.visit("/?kitchen=2")
+  wait_for_scouts(tab)
+  tab.click("Build")
+  tab.click("Replace it")
+  expect tab.value("Name") == "Around the Corner"
+}
+
+test "two tabs share the draft, and neither can undo the other's edits" {
+  (first, second) = (open_builder(), open_builder())
+  first.type("Name", "Mine")
+  _ = send_scouts(first)
+  expect second.value("Name") == "Mine"
+  second.type("Name", "Ours")
+  expect first.value("Name") == "Ours" and first.is_disabled("Undo") and not is_offered(first)
+
+  // A tab that slept through an edit shows it, in place of its own.
+  elsewhere = second.stored(:local, "draft").map(it => it.replace("Ours", "Theirs"))
+  second.store(:local, "draft", elsewhere, is_heard: false)
+  second.click("Undo")
+  expect second.value("Name") == "Theirs"
+}
