@@ -198,10 +198,18 @@ body { background: none }
 .workshop aside > header { display: flex; align-items: center; justify-content: space-between }
 .workshop label { margin: 0 }
 
+.chosen { display: grid; grid-template-columns: minmax(0, 1fr) auto; align-items: end; gap: 8px }
+
+/* It keeps room for two rows, so that what's below stays put when another item is chosen. */
+.measures { grid-column: 1 / -1; display: grid; grid-template: 1fr 1fr / repeat(3, minmax(0, 1fr)); gap: 6px 8px }
+.measures label { gap: 2px; font-size: 0.8125rem; color: var(--muted-foreground) }
+.measures input { min-width: 0; font-variant-numeric: tabular-nums }
+
 .trial { display: flex; flex-direction: column; gap: 8px; padding-top: 14px; border-top: 1px solid var(--border) }
 .trial .tools > :is(button, a) { height: 44px }
 .trial .spinner { margin-right: 8px; vertical-align: middle }
 .trial .copied { flex-basis: 100% }
+.news { display: grid; gap: 8px }
 .faults { display: block; max-height: 7.5em; margin: 0; overflow-y: auto; list-style: none }
 
 .chooser { width: min(960px, 100vw - 24px); max-width: none }

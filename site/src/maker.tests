@@ -27,3 +27,22 @@ pub fn scout_and_play(tab: BrowserTab) {
   tab.click("Play")
   wait_for_scouts(tab)
 }
+
+pub fn choose(tab: BrowserTab, item: Str) { tab.type("Chosen", item) }
+
+pub fn set(tab: BrowserTab, field: Str, pixels: Int) {
+  tab.type(field, "{pixels}")
+  tab.press("enter")
+}
+
+pub fn put(tab: BrowserTab, item: Str, x: Int, y: Int) {
+  choose(tab, item)
+  set(tab, "Center X", x)
+  set(tab, "Center Y", y)
+}
+
+pub fn center(tab: BrowserTab) -> Text { "{tab.value("Center X")} {tab.value("Center Y")}" }
+
+pub fn sides(tab: BrowserTab) -> Text {
+  ["Left", "Top", "Right", "Bottom"].map(it => tab.value(it)).join(" ")
+}

@@ -90,6 +90,20 @@ pub fn Design.box_of(self, item: Item) -> Block {
   }
 }
 
+// Moves the item to fill this box. The cracker and the nest keep their size.
+pub fn Design.put(edit self, item: Item, box: Block) {
+  center = Spot { x: (box.left + box.right) / 2, y: (box.top + box.bottom) / 2 }
+  match item {
+    :cracker => @start = center
+    :nest => @nest = center
+    :piece(index) => @pieces[index] = Piece.filling(box, @pieces[index].look)
+  }
+}
+
+pub fn Design.is_block(self, item: Item) -> Bool {
+  item is :piece(index) and not is_round(@pieces[index].look)
+}
+
 fn box_round(wall: Wall) -> Block {
   match wall {
     :block(it) => it

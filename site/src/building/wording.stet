@@ -51,3 +51,5 @@ pub fn too_small(item: Item, design: Design) -> Text {
 pub fn outside(item: Item, design: Design) -> Text {
   "The {name_of(item, design)} has to stay inside the skirting."
 }
+
+pub fn capitalized(name: Str) -> Text { name[..1].upper_ascii() + name[1..] }

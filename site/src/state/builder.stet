@@ -3,8 +3,10 @@ import extra/undo
 import json { Json }
 import router
 import storage
-import ../building/design { Design }
+import ../building/design { Design, Item }
 import ../building/limits { Fault }
+import ../building/measures { Measure }
+import ../building/wording
 import ../kitchens/puzzle { Puzzle }
 import ./address
 import ./saved
@@ -14,17 +16,29 @@ data Draft { design: Design, base: Design }
 Draft is Json
 
 // An edit that goes on for a while, and is one step for Undo.
-pub type Stroke = naming
+pub type Stroke = naming | typing(Measure)
 
-data Begun { stroke: Stroke, before: Design }
+// What Undo brings back.
+data Step { design: Design, chosen: Item }
+
+data Begun { stroke: Stroke, before: Step }
 
 live slot = storage.slot<Draft?>("draft", none, on.outside_change: forget_steps())
 pub live design: Design? = @slot.value?.design
 pub live faults: List<Fault> = @design.map(it => limits.faults_of(it)) else []
 
-var history = undo.History<Design>.new()
+var wanted = Item.cracker
+pub live chosen: Item = if @design is some(it) and it.items().has(@wanted) { @wanted } else { :cracker }
+
+// Why the last edit was refused, or stopped short.
+pub var refusal: Text? = none
+
+// What's in the field that's being typed in, which may not be a number yet.
+pub var typed: (Measure, Text)? = none
+
+var history = undo.History<Step>.new()
 var begun: Begun? = none
-live is_midway = @begun is some(it) and some(it.before) != @design
+live is_midway = @begun is some(it) and some(it.before.design) != @design
 pub live can_undo = @history.can_undo() or @is_midway
 
 pub fn has_unplayed_edits() -> Bool {
@@ -39,6 +53,7 @@ pub fn open_copy(puzzle: Puzzle) {
   copied = Design.copy_of(puzzle.kitchen(), puzzle.name)
   @slot.set(Draft { design: copied, base: copied })
   forget_steps()
+  choose(:cracker)
   open()
 }
 
@@ -49,22 +64,42 @@ pub fn note_played(played: Design) {
 }
 
 fn forget_steps() {
+  end_any()
   @history.clear()
-  @begun = none
 }
 
-pub fn rename(name: Str) { go_on(:naming, it => it.name = name) }
+pub fn choose(item: Item) {
+  end_any()
+  @wanted = item
+  @refusal = none
+}
 
-// Each part of a stroke is made afresh, to the design as it was when the stroke began.
-fn go_on(stroke: Stroke, make: fn(edit Design)) {
+pub fn rename(name: Str) {
+  go_on(:naming, it => {
+    it.name = name
+    none
+  })
+}
+
+pub fn type_measure(measure: Measure, text: Str) {
+  (item, value) = (@chosen, text.trim().to_int())
+  go_on(:typing(measure), it => measures.set(edit it, item, measure, try value))
+  if @begun is none { return }
+  @typed = (measure, text)
+  if value is none and not text.is_blank() { @refusal = "{measure.label} has to be a whole number of pixels." }
+}
+
+// Each part of a stroke is made afresh, to the design as it was when the stroke began. `make`
+// returns the limit that held it back, if one did.
+fn go_on(stroke: Stroke, make: fn(edit Design) -> Fault?) {
   seen = current() else return
   if @begun?.stroke != some(stroke) {
     end_any()
-    @begun = Begun { stroke, before: seen }
+    @begun = Begun { stroke, before: Step { design: seen, chosen: @chosen } }
   }
 
-  var changed = copy @begun?.before else seen
-  make(edit changed)
+  var changed = copy @begun?.before.design else seen
+  @refusal = make(edit changed).map(it => wording.reason(it, changed))
   save(changed)
 }
 
@@ -75,12 +110,15 @@ pub fn end(stroke: Stroke) {
 fn end_any() {
   if @is_midway and @begun is some(it) { @history.record(it.before) }
   @begun = none
+  @typed = none
 }
 
 pub fn undo_edit() {
-  var earlier = current() else return
+  var step = Step { design: current() else return, chosen: @chosen }
   end_any()
-  if @history.undo(edit earlier) { save(earlier) }
+  if not @history.undo(edit step) { return }
+  save(step.design)
+  choose(step.chosen)
 }
 
 // A tab that slept through another's edits shows those, in place of making its own.

@@ -6,6 +6,7 @@ import ../state/address
 import ../state/builder
 import ../state/saved
 import ../state/trial
+import ./chosen { Chosen }
 import ./copy_link { CopyLink }
 import ./worktop { Worktop }
 
@@ -36,6 +37,7 @@ pub view Workshop(design: Design) {
           on.blur={builder.end(:naming)}
         />
       </label>
+      <Chosen design={design}/>
       <Trial design={design}/>
     </aside>
   </main>
@@ -56,8 +58,9 @@ view Trial(design: Design) {
       </button>
     </div>
     <div class="news" role="status">
+      if builder.refusal is some(reason) { <p class="alert warning refusal">{reason}</p> }
       if builder.faults.is_empty() {
-        <News/>
+        if builder.refusal is none or trial.news != :unsent { <News/> }
       } else {
         <ul class="alert danger faults">
           for i, fault in builder.faults key i { <li>{wording.reason(fault, design)}</li> }
