@@ -195,6 +195,27 @@ body { background: none }
 .worktop { position: relative; display: grid; overflow: clip; border-radius: 12px }
 .worktop canvas { grid-area: 1 / 1; width: 100% }
 
+.pantry { display: grid; grid-template-columns: repeat(12, minmax(0, 1fr)); gap: 6px }
+
+.pantry button {
+  display: grid;
+  justify-items: center;
+  gap: 2px;
+  padding: 8px 0 5px;
+  border: 1px solid var(--border);
+  border-radius: 10px;
+  background: light-dark(#fffdf7, #29211b);
+}
+
+.pantry button:hover { background: var(--muted) }
+.pantry canvas { width: min(44px, 70%); filter: drop-shadow(0 1px 1px #0005) }
+.pantry small { font-size: 0.6875rem; white-space: nowrap }
+
+@container (max-width: 800px) {
+  .pantry { grid-template-columns: repeat(6, minmax(0, 1fr)); gap: 4px }
+  .pantry small { font-size: min(0.6875rem, 2.9cqw) }
+}
+
 .workshop aside > header { display: flex; align-items: center; justify-content: space-between }
 .workshop label { margin: 0 }
 
@@ -204,6 +225,12 @@ body { background: none }
 .measures { grid-column: 1 / -1; display: grid; grid-template: 1fr 1fr / repeat(3, minmax(0, 1fr)); gap: 6px 8px }
 .measures label { gap: 2px; font-size: 0.8125rem; color: var(--muted-foreground) }
 .measures input { min-width: 0; font-variant-numeric: tabular-nums }
+
+.letters { display: grid; gap: 6px }
+.letters label { display: flex; align-items: center; gap: 2px }
+.letters select { width: 50px; min-width: 0; padding-inline: 9px 0; border-color: transparent; color: white; font: 800 1rem var(--font-heading) }
+.letters select[aria-invalid="true"] { outline: 3px dashed light-dark(#b3261e, #ff9d94); outline-offset: 1px }
+.letters .way { display: grid }
 
 .trial { display: flex; flex-direction: column; gap: 8px; padding-top: 14px; border-top: 1px solid var(--border) }
 .trial .tools > :is(button, a) { height: 44px }

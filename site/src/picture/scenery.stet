@@ -17,6 +17,19 @@ pub fn keep_painted(canvas: HTMLCanvasElement, take things: List<Thing>, nest: D
   canvas.on_contextrestored(_ => paint(pen, things, nest))
 }
 
+// One thing by itself, with this square of the kitchen filling the canvas.
+pub fn keep_sample_painted(canvas: HTMLCanvasElement, thing: Thing, side: Int) {
+  pen = canvas.get_context("2d") else return
+  paint_sample(pen, thing, side)
+  canvas.on_contextrestored(_ => paint_sample(pen, thing, side))
+}
+
+fn paint_sample(pen: CanvasRenderingContext2D, thing: Thing, side: Int) {
+  scale = F64(pen.canvas.width) / F64(side)
+  pen.set_transform(scale, 0, 0, scale, 0, 0)
+  paint_thing(pen, thing)
+}
+
 pub fn paint(pen: CanvasRenderingContext2D, things: [Thing], nest: Disc) {
   brush.wipe(pen)
   paint_tiles(pen)

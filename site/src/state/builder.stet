@@ -3,11 +3,14 @@ import extra/undo
 import json { Json }
 import router
 import storage
+import ../building/adding
 import ../building/design { Design, Item }
 import ../building/limits { Fault }
 import ../building/measures { Measure }
 import ../building/wording
 import ../kitchens/puzzle { Puzzle }
+import ../rules/ant { Letter }
+import ../rules/kitchen { Look }
 import ./address
 import ./saved
 
@@ -16,7 +19,7 @@ data Draft { design: Design, base: Design }
 Draft is Json
 
 // An edit that goes on for a while, and is one step for Undo.
-pub type Stroke = naming | typing(Measure)
+pub type Stroke = single | naming | typing(Measure)
 
 // What Undo brings back.
 data Step { design: Design, chosen: Item }
@@ -72,6 +75,34 @@ pub fn choose(item: Item) {
   end_any()
   @wanted = item
   @refusal = none
+}
+
+pub fn add(look: Look) {
+  count = @design?.pieces.size else return
+  go_on(:single, it => adding.add(edit it, look))
+  if @is_midway { choose(:piece(count)) }
+  end_any()
+}
+
+pub fn remove_chosen() {
+  :piece(index) = @chosen else return
+  change(it => _ = it.pieces.remove(index))
+
+  // This isn't another thing, so that a second press can't remove one by mistake.
+  choose(:cracker)
+}
+
+pub fn turn_cracker() { change(it => it.quarters = (it.quarters + 1) % 4) }
+
+pub fn set_letter(index: Size, letter: Letter) { change(it => it.crew[index].letter = letter) }
+
+fn change(make: fn(edit Design)) {
+  go_on(:single, it => {
+    make(edit it)
+    none
+  })
+
+  end_any()
 }
 
 pub fn rename(name: Str) {

@@ -1,4 +1,5 @@
 // Which item of the draft is chosen, with its place and size.
+import icons { Icon }
 import ../building/design { Design }
 import ../building/measures { Measure }
 import ../building/wording
@@ -7,7 +8,7 @@ import ../state/builder
 pub view Chosen(design: Design) {
   live items = design.items()
 
-  <div class="chosen">
+  <div class="chosen" tabindex="-1">
     <label class="item">
       "Chosen"
       <select
@@ -19,6 +20,13 @@ pub view Chosen(design: Design) {
         }
       </select>
     </label>
+    if builder.chosen == :cracker {
+      <button on.click={builder.turn_cracker()}><Icon name={icons.rotate_cw}/>"Turn"</button>
+    } else {
+      <button disabled={builder.chosen == :nest} on.click={builder.remove_chosen()}>
+        <Icon name={icons.trash_2}/>"Remove"
+      </button>
+    }
     <div class="measures" key={builder.chosen}>
       for measure in measures.of_item(design, builder.chosen) {
         <Field measure={measure} pixels={measure.in_box(design.box_of(builder.chosen))}/>

@@ -61,4 +61,4 @@ fn describe(next: Tug) -> Text {
 // How many degrees the tug turns the cracker.
 fn turn_of(next: Tug) -> Int { in_degrees(next.ant.spin().abs() * next.steps) }
 
-fn in_degrees(angle: Int) -> Int { (angle * 360 + full_turn / 2) / full_turn }
+pub fn in_degrees(angle: Int) -> Int { (angle * 360 + full_turn / 2) / full_turn }

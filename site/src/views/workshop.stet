@@ -8,12 +8,15 @@ import ../state/saved
 import ../state/trial
 import ./chosen { Chosen }
 import ./copy_link { CopyLink }
+import ./letters { Letters }
+import ./pantry { Pantry }
 import ./worktop { Worktop }
 
 pub view Workshop(design: Design) {
   <main class="table workshop">
     <section class="bench">
       <Worktop design={design}/>
+      <Pantry/>
     </section>
     <aside>
       <header>
@@ -38,6 +41,7 @@ pub view Workshop(design: Design) {
         />
       </label>
       <Chosen design={design}/>
+      <Letters design={design}/>
       <Trial design={design}/>
     </aside>
   </main>
