@@ -192,8 +192,43 @@ body { background: none }
 .tools > * { flex: auto }
 
 .bench { display: grid; gap: 12px; container-type: inline-size }
-.worktop { position: relative; display: grid; overflow: clip; border-radius: 12px }
+
+/* One finger drags, and two zoom the whole page. */
+.worktop {
+  --handle: 18px;
+  position: relative;
+  display: grid;
+  overflow: clip;
+  border-radius: 12px;
+  cursor: grab;
+  touch-action: pinch-zoom;
+  user-select: none;
+}
+
+.worktop:active { cursor: grabbing }
 .worktop canvas { grid-area: 1 / 1; width: 100% }
+.mark, .frame, .handle { position: absolute; translate: -50% -50% }
+.mark, .frame { border-radius: 4px; pointer-events: none }
+.mark { outline: 3px dashed #d1121c; box-shadow: 0 0 0 3px white }
+.mark:not(.cracker) { background: #d1121c38 }
+.mark.round { border-radius: 50% }
+
+/* A small thing's frame is larger than the thing, which leaves room to take hold between the handles. */
+.frame {
+  min-width: calc(2 * var(--handle));
+  min-height: calc(2 * var(--handle));
+  box-shadow: 0 0 0 2px #1d5fd1, 0 0 0 3.5px #fffc;
+}
+
+.handle { display: grid; place-items: center; width: var(--handle); height: var(--handle); pointer-events: auto; cursor: nesw-resize }
+.handle::after { content: ""; width: 11px; height: 11px; border: 2px solid #1d5fd1; border-radius: 50%; background: white; box-sizing: border-box }
+.handle:is([data-side="-1 -1"], [data-side="1 1"]) { cursor: nwse-resize }
+.handle[data-side^="0"] { cursor: ns-resize }
+.handle[data-side$="0"] { cursor: ew-resize }
+
+@media (pointer: coarse) {
+  .worktop { --handle: 28px }
+}
 
 .pantry { display: grid; grid-template-columns: repeat(12, minmax(0, 1fr)); gap: 6px }
 

@@ -183,3 +183,16 @@ pub fn kitchen_of(plan: Blueprint) -> Kitchen {
 
   Kitchen { things: plan.things(), start: plan.pose(), nest: plan.hole(), crew: plan.crew }
 }
+
+// The items that are marked for a fault.
+pub fn Fault.items(self) -> List<Item> {
+  match self {
+    :unnamed | :long_name | :too_many | :same_letter(_) => []
+    :too_small(index) => [:piece(index)]
+    :outside(item) => [item]
+    :touches_skirting => [:cracker]
+    :touches(index) => [:cracker, :piece(index)]
+    :already_home => [:cracker, :nest]
+    :covers_nest(index) => [:nest, :piece(index)]
+  }
+}

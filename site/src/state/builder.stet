@@ -7,6 +7,7 @@ import ../building/adding
 import ../building/design { Design, Item }
 import ../building/limits { Fault }
 import ../building/measures { Measure }
+import ../building/moves { Handle }
 import ../building/wording
 import ../kitchens/puzzle { Puzzle }
 import ../rules/ant { Letter }
@@ -19,7 +20,7 @@ data Draft { design: Design, base: Design }
 Draft is Json
 
 // An edit that goes on for a while, and is one step for Undo.
-pub type Stroke = single | naming | typing(Measure)
+pub type Stroke = single | naming | typing(Measure) | dragging
 
 // What Undo brings back.
 data Step { design: Design, chosen: Item }
@@ -118,6 +119,29 @@ pub fn type_measure(measure: Measure, text: Str) {
   if @begun is none { return }
   @typed = (measure, text)
   if value is none and not text.is_blank() { @refusal = "{measure.label} has to be a whole number of pixels." }
+}
+
+pub fn grab(item: Item) {
+  choose(item)
+  go_on(:dragging, _ => none)
+}
+
+// The distances are from where the drag began. It's over if any other edit has come since.
+pub fn drag(handle: Handle?, across: Int, down: Int) {
+  if @begun?.stroke != some(:dragging) { return }
+  item = @chosen
+  go_on(:dragging, it => {
+    if (item, handle) is (:piece(index), some(held)) {
+      moves.stretch(edit it, index, held, across, down)
+    } else {
+      moves.slide(edit it, item, across, down)
+    }
+  })
+}
+
+pub fn cancel_drag() {
+  if @begun?.stroke == some(:dragging) { go_on(:dragging, _ => none) }
+  end(:dragging)
 }
 
 // Each part of a stroke is made afresh, to the design as it was when the stroke began. `make`
