@@ -20,7 +20,7 @@ data Draft { design: Design, base: Design }
 Draft is Json
 
 // An edit that goes on for a while, and is one step for Undo.
-pub type Stroke = single | naming | typing(Measure) | dragging
+pub type Stroke = single | naming | typing(Measure) | dragging | nudging
 
 // What Undo brings back.
 data Step { design: Design, chosen: Item }
@@ -76,6 +76,11 @@ pub fn choose(item: Item) {
   end_any()
   @wanted = item
   @refusal = none
+}
+
+pub fn choose_next() {
+  items = @design.map(it => it.items()) else return
+  choose(items[((items.find(@chosen) else panic("the chosen item is one of them")) + 1) % items.size])
 }
 
 pub fn add(look: Look) {
@@ -144,8 +149,15 @@ pub fn cancel_drag() {
   end(:dragging)
 }
 
-// Each part of a stroke is made afresh, to the design as it was when the stroke began. `make`
-// returns the limit that held it back, if one did.
+// A key that's held down goes on with the same stroke.
+pub fn nudge(across: Int, down: Int, is_repeat: Bool) {
+  if not is_repeat { end_any() }
+  item = @chosen
+  go_on(:nudging, it => moves.slide(edit it, item, across, down))
+}
+
+// Each part of a stroke is made afresh, to the design as it was when the stroke began, except that
+// nudges add up. `make` returns the limit that held it back, if one did.
 fn go_on(stroke: Stroke, make: fn(edit Design) -> Fault?) {
   seen = current() else return
   if @begun?.stroke != some(stroke) {
@@ -153,7 +165,7 @@ fn go_on(stroke: Stroke, make: fn(edit Design) -> Fault?) {
     @begun = Begun { stroke, before: Step { design: seen, chosen: @chosen } }
   }
 
-  var changed = copy @begun?.before.design else seen
+  var changed = copy if @begun is some(it) and stroke != :nudging { it.before.design } else { seen }
   @refusal = make(edit changed).map(it => wording.reason(it, changed))
   save(changed)
 }

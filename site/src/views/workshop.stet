@@ -1,5 +1,6 @@
 // The screen on which a kitchen is built: the picture, and the panel beside it.
 import icons { Icon }
+import widgets/shortcuts
 import ../building/design { Design }
 import ../building/wording
 import ../state/address
@@ -12,11 +13,21 @@ import ./letters { Letters }
 import ./pantry { Pantry }
 import ./worktop { Worktop }
 
+const commands = [shortcuts.Command { id: "undo", label: "Undo", keys: "mod+z" }]
+
 pub view Workshop(design: Design) {
-  <main class="table workshop">
-    <section class="bench">
+  var listener = shortcuts.Listener()
+
+  <main
+    class="table workshop"
+    on.keydown={if @listener.press(event, commands) is not none { builder.undo_edit() }}
+  >
+    <section class="bench" on.keydown={work_on_chosen(event)}>
       <Worktop design={design}/>
       <Pantry/>
+      <p id="bench-keys" class="muted wide-only">
+        "Drag on the picture, or use the keys there: Space chooses, the arrows move, Shift makes that ten pixels, and Delete removes."
+      </p>
     </section>
     <aside>
       <header>
@@ -45,6 +56,22 @@ pub view Workshop(design: Design) {
       <Trial design={design}/>
     </aside>
   </main>
+}
+
+// These keys work in the pantry too, so that a thing can be moved as soon as it's added.
+fn work_on_chosen(key: KeyEvent) {
+  if key.ctrl or key.meta or key.alt { return }
+  pixels = if key.shift { 10 } else { 1 }
+  match key.key {
+    "ArrowLeft" => builder.nudge(-pixels, 0, key.repeat)
+    "ArrowRight" => builder.nudge(pixels, 0, key.repeat)
+    "ArrowUp" => builder.nudge(0, -pixels, key.repeat)
+    "ArrowDown" => builder.nudge(0, pixels, key.repeat)
+    "Delete" | "Backspace" => builder.remove_chosen()
+    else => return
+  }
+
+  key.prevent_default()
 }
 
 view Trial(design: Design) {

@@ -1,5 +1,5 @@
-import test_tabs { css, open_tab, role, wait }
-import ../maker { is_offered, news, open_builder, scout_and_play, send_scouts }
+import test_tabs { BrowserTab, css, open_tab, role, wait }
+import ../maker { center, is_offered, news, open_builder, scout_and_play, send_scouts, sides }
 import ../player { copied_address, open_kitchen, play, played, wait_for_scouts, way_home }
 
 with test_tabs
@@ -110,4 +110,57 @@ test "two tabs share the draft, and neither can undo the other's edits" {
   second.store(:local, "draft", elsewhere, is_heard: false)
   second.click("Undo")
   expect second.value("Name") == "Theirs"
+}
+
+fn tab_to(tab: BrowserTab, control: Str) {
+  for _ in 0..40 {
+    if tab.is_focused(control) { return }
+    tab.press("tab")
+  }
+
+  panic("Tab doesn't reach {control}")
+}
+
+test "a kitchen can be built and played by keyboard alone" {
+  set_time_limit(120s)
+  tab = open_builder()
+  for key in ["right", "shift+down", "s"] { tab.press(key) }
+  expect center(tab) == "141 260"
+  for key in ["space", "shift+left", "up"] { tab.press(key) }
+  expect center(tab) == "740 349"
+  for key in ["space", "delete", "delete"] { tab.press(key) }
+  expect tab.count(css(".chosen option")) == 6
+  tab_to(tab, "Add sugar cube")
+  tab.press("enter")
+  left = tab.value("Left").to_int() else panic("it has a left side")
+  tab.press("shift+right")
+  expect tab.value("Left") == "{left + 10}"
+  tab_to(tab, "Width")
+  for key in ["4", "5"] { tab.press(key) }
+  expect tab.value("Right") == "{left + 55}"
+  tab_to(tab, "Send the scouts")
+  tab.press("enter")
+  wait(1s)
+  tab.press("tab")
+  tab.press("enter")
+  wait_for_scouts(tab)
+  expect tab.is_focused("Your word") and tab.has_text(css("aside hgroup"), "Home-made.")
+}
+
+test "Undo takes back one press of an arrow, however long it was held" {
+  tab = open_builder()
+  for key in ["space", "space", "right"] { tab.press(key) }
+  tab.key_down("right")
+  for _ in 0..3 { tab.key_repeat("right") }
+  tab.key_up("right")
+  expect sides(tab) == "375 14 535 134"
+  tab.press("up")
+  expect news(tab) == "The cereal has to stay inside the skirting."
+  tab.press("ctrl+z")
+  expect sides(tab) == "371 14 531 134"
+}
+
+test "building at random breaks nothing" {
+  set_time_limit(180s)
+  open_builder().run_random_steps(60)
 }

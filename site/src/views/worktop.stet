@@ -2,6 +2,7 @@
 import browser
 import ../building/design { Design, Item }
 import ../building/moves { Handle }
+import ../building/wording
 import ../kitchens/plans
 import ../picture/action
 import ../picture/brush { canvas_height, canvas_width }
@@ -67,8 +68,12 @@ pub view Worktop(design: Design) {
 
   <div
     class="worktop"
-    role="img"
-    aria-label="Your kitchen"
+    role="application"
+    aria-label="Your kitchen, with the {wording.name_of(builder.chosen, design)} chosen"
+    aria-describedby="bench-keys"
+    tabindex="0"
+    autofocus
+    on.keydown.space.prevent={builder.choose_next()}
     on.pointerdown={begin(event)}
     on.pointermove={follow(event)}
     on.pointerup={lift(event, false)}
