@@ -191,7 +191,11 @@ body { background: none }
 .tools { display: flex; flex-wrap: wrap; gap: 8px }
 .tools > * { flex: auto }
 
-.bench { display: grid; gap: 12px; container-type: inline-size }
+/* The pantry goes under the picture, and has to fit in the window too. */
+.workshop { grid-template-columns: minmax(0, max(480px, (100dvh - 236px) * 1.5)) 340px }
+.bench { display: grid; gap: 8px; container-type: inline-size }
+.bench > :is(h3, p) { margin: 0 }
+.bench > p { font-size: 0.8125rem }
 
 /* One finger drags, and two zoom the whole page. */
 .worktop {
@@ -199,6 +203,7 @@ body { background: none }
   position: relative;
   display: grid;
   overflow: clip;
+  isolation: isolate;
   border-radius: 12px;
   cursor: grab;
   touch-action: pinch-zoom;
@@ -207,10 +212,13 @@ body { background: none }
 
 .worktop:active { cursor: grabbing }
 .worktop canvas { grid-area: 1 / 1; width: 100% }
+
+/* The ants are above the marks and the frame, so that their letters can be read. */
+#draft-cracker { z-index: 1; pointer-events: none }
+
 .mark, .frame, .handle { position: absolute; translate: -50% -50% }
 .mark, .frame { border-radius: 4px; pointer-events: none }
-.mark { outline: 3px dashed #d1121c; box-shadow: 0 0 0 3px white }
-.mark:not(.cracker) { background: #d1121c38 }
+.mark { outline: 3px dashed #d1121c; outline-offset: 2px; box-shadow: 0 0 0 5px white; background: #d1121c40 }
 .mark.round { border-radius: 50% }
 
 /* A small thing's frame is larger than the thing, which leaves room to take hold between the handles. */
@@ -247,8 +255,9 @@ body { background: none }
 .pantry small { font-size: 0.6875rem; white-space: nowrap }
 
 @container (max-width: 800px) {
-  .pantry { grid-template-columns: repeat(6, minmax(0, 1fr)); gap: 4px }
-  .pantry small { font-size: min(0.6875rem, 2.9cqw) }
+  .pantry { gap: 4px }
+  .pantry button { padding-block: 6px }
+  .pantry small { display: none }
 }
 
 .workshop aside > header { display: flex; align-items: center; justify-content: space-between }
@@ -263,8 +272,18 @@ body { background: none }
 
 .letters { display: grid; gap: 6px }
 .letters label { display: flex; align-items: center; gap: 2px }
-.letters select { width: 50px; min-width: 0; padding-inline: 9px 0; border-color: transparent; color: white; font: 800 1rem var(--font-heading) }
-.letters select[aria-invalid="true"] { outline: 3px dashed light-dark(#b3261e, #ff9d94); outline-offset: 1px }
+
+.letters select {
+  width: 50px;
+  min-width: 0;
+  padding-inline: 9px 0;
+  border-color: transparent;
+  background: conic-gradient(from -45deg at 50% 100%, white 90deg, #0000 0) right 8px center / 10px 5px no-repeat;
+  color: white;
+  font: 800 1rem var(--font-heading);
+}
+
+.letters select[aria-invalid="true"]:not(:focus-visible) { outline: 3px dashed light-dark(#b3261e, #ff9d94); outline-offset: 1px }
 .letters .way { display: grid }
 
 .trial { display: flex; flex-direction: column; gap: 8px; padding-top: 14px; border-top: 1px solid var(--border) }
@@ -301,6 +320,23 @@ body { background: none }
   .table aside { padding: 12px; gap: 10px }
   .table hgroup, .words { order: 1 }
   .played { flex: none; contain: none; max-height: 160px }
+  .workshop { display: flex; flex-direction: column; max-width: max(360px, 90dvh); margin-inline: auto; align-items: stretch }
+  .bench { display: contents }
+  .pantry { grid-template-columns: repeat(6, minmax(0, 1fr)); gap: 4px }
+  .pantry button { padding-block: 5px 3px }
+  .pantry canvas { width: 30px }
+  .pantry small { font-size: min(0.6875rem, 2.6vw) }
+}
+
+/* On an upright phone, the picture and the scouts' news stay in view while the panel scrolls. */
+@media (max-width: 600px) and (min-height: 600px) {
+  :root:has(.workshop) { scroll-padding: 67vw 0 130px }
+  .worktop { position: sticky; top: 0; z-index: 2 }
+  .trial { position: sticky; bottom: 0; margin: 0 -12px -12px; padding: 8px 12px; border-radius: 0 0 12px 12px; background: inherit; font-size: 0.875rem }
+  .trial > .tools:first-child { order: 1 }
+  .trial .alert { padding-block: 6px }
+  .trial .muted:not(:has(.spinner)) { display: none }
+  .faults { max-height: 5em }
 }
 
 @media (prefers-reduced-motion: reduce) {

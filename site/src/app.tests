@@ -35,6 +35,7 @@ test "Undo takes back a word, even while the ants are pulling, and Start over ta
 test "the help opens and closes, and takes no letters meanwhile" {
   tab = open_kitchen()
   tab.click("How to play")
+  expect tab.has_text(css(".help"), "Build opens a copy")
   tab.press("s")
   tab.click("Got it")
   expect not tab.is_visible("Got it") and tab.value("Your word") == ""

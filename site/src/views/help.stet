@@ -26,6 +26,10 @@ pub view Help(on.close) {
     <p>
       "Scouts find a way through each kitchen before you see it. They only know words of up to five letters, so you may do better."
     </p>
+    <p>
+      <b>"Build your own. "</b>
+      "Build opens a copy of the kitchen that you're in. Move its things, add more and name it. Once the scouts have got through, you can play it and send its link to a friend."
+    </p>
     <button class="primary" on.click={on.close()}>"Got it"</button>
   </dialog.Dialog>
 }

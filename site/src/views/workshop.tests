@@ -164,3 +164,14 @@ test "building at random breaks nothing" {
   set_time_limit(180s)
   open_builder().run_random_steps(60)
 }
+
+test "a phone shows the picture and the scouts' news together, wherever the panel is scrolled to" {
+  tab = open_builder("/?kitchen=12")
+  tab.resize(360, 640)
+  tab.type("Name", "W".repeat(31))
+  tab.focus(each("Name", "Back right ant"))
+  (picture, trial) = (tab.bounding_box(css(".worktop")), tab.bounding_box(css(".trial")))
+  expect picture.y >= 0.0 and picture.width == 344.0 and trial.y + trial.height <= 640.0
+  expect not tab.overflows_horizontally(css("html"))
+  expect news(tab) == "The name can have at most 30 characters."
+}

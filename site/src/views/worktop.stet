@@ -123,7 +123,6 @@ view Outline(design: Design, item: Item, children: view(), ...div) {
 
   <div
     ...
-    class.cracker={item == :cracker}
     class.round={item != :cracker and not design.is_block(item)}
     style.left="{percent(@box.left + @box.right, 2 * plans.width)}%"
     style.top="{percent(@box.top + @box.bottom, 2 * plans.height)}%"
