@@ -286,7 +286,19 @@ body { background: none }
 .letters select[aria-invalid="true"]:not(:focus-visible) { outline: 3px dashed light-dark(#b3261e, #ff9d94); outline-offset: 1px }
 .letters .way { display: grid }
 
-.trial { display: flex; flex-direction: column; gap: 8px; padding-top: 14px; border-top: 1px solid var(--border) }
+/* It stays in view, so that Play can't appear below the window. */
+.trial {
+  position: sticky;
+  bottom: 0;
+  display: flex;
+  flex-direction: column;
+  gap: 8px;
+  margin-bottom: -10px;
+  padding-block: 14px 10px;
+  border-top: 1px solid var(--border);
+  background: inherit;
+}
+
 .trial .tools > :is(button, a) { height: 44px }
 .trial .spinner { margin-right: 8px; vertical-align: middle }
 .trial .copied { flex-basis: 100% }
@@ -328,15 +340,19 @@ body { background: none }
   .pantry small { font-size: min(0.6875rem, 2.6vw) }
 }
 
-/* On an upright phone, the picture and the scouts' news stay in view while the panel scrolls. */
+/* On an upright phone, the picture stays in view too while the panel scrolls. */
 @media (max-width: 600px) and (min-height: 600px) {
   :root:has(.workshop) { scroll-padding: 67vw 0 130px }
   .worktop { position: sticky; top: 0; z-index: 2 }
-  .trial { position: sticky; bottom: 0; margin: 0 -12px -12px; padding: 8px 12px; border-radius: 0 0 12px 12px; background: inherit; font-size: 0.875rem }
+  .trial { padding-block: 8px; font-size: 0.875rem }
   .trial > .tools:first-child { order: 1 }
   .trial .alert { padding-block: 6px }
   .trial .muted:not(:has(.spinner)) { display: none }
   .faults { max-height: 5em }
+}
+
+@media (max-height: 480px) {
+  .trial { position: static }
 }
 
 @media (prefers-reduced-motion: reduce) {

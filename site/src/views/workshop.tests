@@ -175,3 +175,10 @@ test "a phone shows the picture and the scouts' news together, wherever the pane
   expect not tab.overflows_horizontally(css("html"))
   expect news(tab) == "The name can have at most 30 characters."
 }
+
+test "Play is in view when the scouts get home, even in a low window" {
+  tab = open_builder()
+  tab.resize(1366, 650)
+  _ = send_scouts(tab)
+  expect tab.bounding_box("Play").y + tab.bounding_box("Play").height <= 650.0
+}
