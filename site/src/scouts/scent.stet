@@ -24,10 +24,7 @@ pub fn Scent.new(kitchen: Kitchen) -> Scent {
   var distances = List.filled(columns * rows * slants, lost)
   var is_tried = List.filled(distances.size, false)
   var waiting = Deque<(Cell, Int)>()
-  for slant in 0..slants {
-    waiting.push_back((Cell { ..cell_of(Pose.at(kitchen.nest.x, kitchen.nest.y)), slant }, 0))
-  }
-
+  for cell in sources(kitchen) { waiting.push_back((cell, 0)) }
   while waiting.pop_front() is some((cell, distance)) {
     if not cell.is_on_grid() or is_tried[cell.index()] { continue }
     is_tried[cell.index()] = true
@@ -37,6 +34,23 @@ pub fn Scent.new(kitchen: Kitchen) -> Scent {
   }
 
   Scent { distances }
+}
+
+// The middle of the nest. A home-made nest may be tucked in where the cracker can't get that far,
+// and then any part of the hole will do.
+fn sources(kitchen: Kitchen) -> List<Cell> {
+  middle = cell_of(Pose.at(kitchen.nest.x, kitchen.nest.y))
+  var cells = List.filled_by(slants, slant => Cell { ..middle, slant })
+  if cells.any(it => kitchen.has_room_for(it.pose())) { return cells }
+
+  reach = kitchen.nest.radius * pixel / spacing + 1
+  for column in middle.column - reach..=middle.column + reach {
+    for row in middle.row - reach..=middle.row + reach {
+      for slant in 0..slants { cells.push(Cell { column, row, slant }) }
+    }
+  }
+
+  cells.filter(it => kitchen.is_home(it.pose()))
 }
 
 // A pose that's against a wall may be nearest to a cell that has no room, so this tries all eight

@@ -1,3 +1,6 @@
+import ../building/design { Design, Spot }
+import ../building/limits { Blueprint, kitchen_of }
+import ../building/samples as designs
 import ../rules/cracker { Disc }
 import ../rules/samples { hallway }
 
@@ -13,4 +16,10 @@ test "they give up on a nest that's behind a wall" {
 
 test "they give up when no ant pulls the right way" {
   expect finish(Delivery(Kitchen { ..hallway(), crew: [samples.back] })) is none
+}
+
+test "they find a nest in a corner, though the cracker can't reach the middle of it" {
+  (x, y) = each((56, 56), (844, 56), (56, 544), (844, 544), (70, 70))
+  cornered = Blueprint(Design { ..designs.bare_floor(), nest: Spot { x, y } })
+  expect finish(Delivery(kitchen_of(cornered))) is not none
 }
