@@ -29,7 +29,9 @@ pub action ask() {
     way = await worker.run(() => search.finish(asked)) else search.finish(asked)
     @advice = way.map(route => Advice { route, from: asked.hauls.size })
 
-    // The player may have gone on while the scouts were looking.
+    // The player may have gone on while the scouts were looking, even to a kitchen that differs
+    // only in its name.
+    if game.current?.puzzle.id != some(current.puzzle.id) { return }
     if game.current?.delivery != some(asked) or draft.typed != typed { return }
     if @advice is some(fresh) { word = next_word(fresh, asked) }
   }

@@ -1,7 +1,9 @@
 import random
-import test_tabs { BrowserTab, becomes_true, wait }
+import test_tabs { BrowserTab, becomes_true, css, role, wait }
+import ../building/design { Design }
+import ../building/samples { bare_floor }
 import ../kitchens/published { published }
-import ../player { open_kitchen, play, played }
+import ../player { link_to, open_kitchen, play, played, wait_for_scouts }
 import ../words/words
 
 with test_tabs
@@ -103,4 +105,22 @@ test "a hint is what the scouts would play from here, whatever has been taken ba
     way = if count == 0 { known.way_home } else { search.finish(delivery)?.words() else [] }
     expect tab.value("Your word") == way[count]
   }
+}
+
+test "a hint that's asked for in one kitchen costs no stars in its twin" {
+  set_time_limit(120s)
+  tab = open_kitchen(link_to(Design { ..bare_floor(), name: "Twin" }))
+  play(tab, ["so", "so"])
+  tab.visit(link_to(bare_floor()))
+  wait_for_scouts(tab)
+  play(tab, ["so", "so"])
+  tab.click("Kitchens")
+  tab.click(css(".home-made strong", text: "Twin"))
+  wait(1s)
+  tab.click("Hint")
+  tab.back()
+  wait(1s)
+  play(tab, ["book", "look", "hook"])
+  wait(3s)
+  expect tab.is_visible("Bare Floor") and tab.is_visible(role(:img, "2 of 3 stars"))
 }
