@@ -23,19 +23,27 @@ CHECK = """(async () => {
     await pause(500);
   };
 
+  const lost = [];
+  const wipeEach = async () => {
+    for (const canvas of document.querySelectorAll("canvas")) {
+      const before = canvas.toDataURL();
+      canvas.dispatchEvent(new Event("contextlost"));
+      canvas.getContext("2d").reset();
+      if (canvas.toDataURL() == before) throw new Error("a canvas was never painted");
+      canvas.dispatchEvent(new Event("contextrestored"));
+      for (let tries = 0; tries < 20 && canvas.toDataURL() != before; tries++) await pause(100);
+      if (canvas.toDataURL() != before) lost.push(canvas.id || canvas.parentElement.textContent);
+    }
+  };
+
   await drawn("#scenery");
   document.querySelector("button[aria-label=Kitchens]").click();
   await drawn("dialog canvas");
-  const lost = [];
-  for (const canvas of document.querySelectorAll("canvas")) {
-    const before = canvas.toDataURL();
-    canvas.dispatchEvent(new Event("contextlost"));
-    canvas.getContext("2d").reset();
-    if (canvas.toDataURL() == before) throw new Error("a canvas was never painted");
-    canvas.dispatchEvent(new Event("contextrestored"));
-    for (let tries = 0; tries < 20 && canvas.toDataURL() != before; tries++) await pause(100);
-    if (canvas.toDataURL() != before) lost.push(canvas.id || canvas.parentElement.textContent);
-  }
+  await wipeEach();
+  document.querySelector("button[aria-label=Close]").click();
+  document.querySelector("button[aria-label=Build]").click();
+  await drawn("#draft-scenery");
+  await wipeEach();
   return lost;
 })()"""
 
