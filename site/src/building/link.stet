@@ -7,7 +7,12 @@ import ./limits { Blueprint }
 
 pub type Problem = damaged | breaks_limit(Design)
 
+// The first dot is just before the checksum, which is how a code that's been cut short is known.
+spec fn is_whole(code: [u8]) -> Bool { code.find('.') is some(at) and at + 9 == code.size }
+
 pub fn code_of(design: Design) -> Text {
+  claim is_whole(result)
+
   body = codec.base64_with(bytes.encode(design), codec.base64_url_safe)
   "{body}.{checksum(body)}"
 }
@@ -18,6 +23,8 @@ pub fn blueprint_in(code: Str) -> Blueprint {
 }
 
 fn design_in(code: Str) -> Design? {
+  claim if result is not none { is_whole(code) }
+
   (body, some(sum)) = code.cut('.') else return none
   if sum != checksum(body) { return none }
   bytes.try_decode<Design>(try codec.from_base64_exact(body, codec.base64_url_safe))
@@ -41,4 +48,6 @@ pub proof fn refuses_a_short_link(plan: Blueprint, kept: Size) {
   claim if code_of(plan) returns code and kept < code.size {
     blueprint_in(code.first_bytes(kept)) fails :damaged
   }
+
+  if code_of(plan) returns code and kept < code.size { prove not is_whole(code.first_bytes(kept)) }
 }

@@ -1,5 +1,5 @@
 import ../building/design { Design }
-import ../building/samples { bare_floor }
+import ../building/samples { bare_floor, bare_floor_code }
 
 fn named(name: Str) -> Blueprint { Blueprint(Design { ..bare_floor(), name }) }
 
@@ -45,4 +45,14 @@ test "damage anywhere in one kitchen's line costs no other kitchen anything" {
 test "a kitchen whose game is damaged is still listed" {
   found = from_saved(to_saved(shelf_of([Record { stars: 3 }])).replace(":3", ":7"))
   expect found is some(it) and it.records.get(named("Floor 0")) == Record {}
+}
+
+// If this fails, the home-made kitchens that players have saved can no longer be read.
+test "a shelf that's saved today stays readable" {
+  game = `{"words":["book"],"had_hint":true,"stars":2,"fewest_words":5}`
+  found = from_saved("{bare_floor_code} {game}\n\nlast {bare_floor_code}\n")
+  expect found is some(it)
+    and it.last_played == named("Bare Floor")
+    and it.record_of(named("Bare Floor"))
+      == Record { words: ["book"], had_hint: true, stars: 2, fewest_words: 5 }
 }
