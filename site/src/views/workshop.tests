@@ -182,3 +182,38 @@ test "Play is in view when the scouts get home, even in a low window" {
   _ = send_scouts(tab)
   expect tab.bounding_box("Play").y + tab.bounding_box("Play").height <= 650.0
 }
+
+test "a kitchen can be built and played though the browser's storage is full" {
+  tab = open_kitchen()
+  tab.set_storage_full(true)
+  tab.click("Build")
+  tab.press("right")
+  tab.type("Name", "Unsaved")
+  expect center(tab) == "141 250"
+    and tab.is_visible("Your changes couldn't be saved on this device.")
+  scout_and_play(tab)
+  play(tab, ["so", "toss"])
+  expect tab.texts(css("aside h2")) == ["Unsaved"] and played(tab) == ["so", "toss"]
+}
+
+test "the keys reach the picture, however the question about a draft was answered" {
+  tab = open_builder()
+  tab.type("Name", "Mine")
+  tab.back()
+  wait_for_scouts(tab)
+  tab.press_in("Build", "enter")
+  tab.press_in(each("Open my draft", "Replace it"), "enter")
+  tab.press("right")
+  expect center(tab) == "141 250"
+}
+
+test "a draft counts as played if its link was, in any tab" {
+  tab = open_builder()
+  tab.type("Name", "Mine")
+  _ = send_scouts(tab)
+  tab.click("Copy link")
+  other = open_kitchen(copied_address(tab))
+  expect is_offered(tab) and tab.is_enabled("Undo")
+  other.click("Build")
+  expect other.value("Name") == "Mine"
+}
