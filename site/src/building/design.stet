@@ -59,7 +59,9 @@ pub fn Piece.filling(box: Block, look: Look) -> Piece {
   Piece { look, left: box.left, top: box.top, right: box.right, bottom: box.bottom }
 }
 
-pub fn Piece.box(self) -> Block { Block { left: @left, top: @top, right: @right, bottom: @bottom } }
+pub fn Piece.box(self) -> Block {
+  Block { left: @left, top: @top, right: @right, bottom: @bottom }
+}
 
 pub fn Piece.wall(self) -> Wall {
   if not is_round(@look) { return :block(@box()) }

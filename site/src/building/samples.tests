@@ -44,5 +44,4 @@ pub fn fullest() -> Design {
   }
 }
 
-pub const bare_floor_code =
-  "hlgH3zD0YVuKTtEx4ABKQmFyZSBGbG9vcoKLrfiyGIwZLAGCi634shnMARksAWCmAzm1H9uK-RhvwCqvgout-LIYOgAYacAWeoKLrfiyODkAGG7AOv6Ci634sgA4IRhjwAZVgout-LIAGCIYZMA6_oKLrfiyGDo4IRhhwAZVgout-LIYOhgi.e433f1c8"
+pub const bare_floor_code = "hlgH3zD0YVuKTtEx4ABKQmFyZSBGbG9vcoKLrfiyGIwZLAGCi634shnMARksAWCmAzm1H9uK-RhvwCqvgout-LIYOgAYacAWeoKLrfiyODkAGG7AOv6Ci634sgA4IRhjwAZVgout-LIAGCIYZMA6_oKLrfiyGDo4IRhhwAZVgout-LIYOhgi.e433f1c8"

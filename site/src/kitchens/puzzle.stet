@@ -24,7 +24,9 @@ pub type Id = numbered(Number) | home_made(Blueprint)
 pub type Puzzle { pub readonly id: Id, pub readonly name: Text, pub readonly route: Delivery }
   claim @route.is_home()
   // In a home-made kitchen, those words were played in the very kitchen that was built.
-  claim if @id is :home_made(plan) { limits.is_built_from(@route.kitchen, plan) and @name == plan.name }
+  claim if @id is :home_made(plan) {
+    limits.is_built_from(@route.kitchen, plan) and @name == plan.name
+  }
 
 pub fn Puzzle.kitchen(self) -> read Kitchen { @route.kitchen }
 

@@ -1,8 +1,8 @@
 // The kitchen that's being built. There's one draft, which is kept in the browser for all its tabs.
-import extra/undo
 import json { Json }
 import router
 import storage
+import extra/undo
 import ../building/adding
 import ../building/design { Design, Item }
 import ../building/limits { Fault }
@@ -32,7 +32,12 @@ pub live design: Design? = @slot.value?.design
 pub live faults: List<Fault> = @design.map(it => limits.faults_of(it)) else []
 
 var wanted = Item.cracker
-pub live chosen: Item = if @design is some(it) and it.items().has(@wanted) { @wanted } else { :cracker }
+
+pub live chosen: Item = if @design is some(it) and it.items().has(@wanted) {
+  @wanted
+} else {
+  :cracker
+}
 
 // Why the last edit was refused, or stopped short.
 pub var refusal: Text? = none
@@ -80,7 +85,9 @@ pub fn choose(item: Item) {
 
 pub fn choose_next() {
   items = @design.map(it => it.items()) else return
-  choose(items[((items.find(@chosen) else panic("the chosen item is one of them")) + 1) % items.size])
+  choose(
+    items[((items.find(@chosen) else panic("the chosen item is one of them")) + 1) % items.size]
+  )
 }
 
 pub fn add(look: Look) {
@@ -123,7 +130,9 @@ pub fn type_measure(measure: Measure, text: Str) {
   go_on(:typing(measure), it => measures.set(edit it, item, measure, try value))
   if @begun is none { return }
   @typed = (measure, text)
-  if value is none and not text.is_blank() { @refusal = "{measure.label} has to be a whole number of pixels." }
+  if value is none and not text.is_blank() {
+    @refusal = "{measure.label} has to be a whole number of pixels."
+  }
 }
 
 pub fn grab(item: Item) {
@@ -196,5 +205,7 @@ fn current() -> Design? {
 }
 
 fn save(changed: Design) {
-  if @slot.value is some(draft) and draft.design != changed { @slot.set(Draft { ..draft, design: changed }) }
+  if @slot.value is some(draft) and draft.design != changed {
+    @slot.set(Draft { ..draft, design: changed })
+  }
 }

@@ -10,8 +10,11 @@ pub type News = unsent | out | gave_up | got_home(plan: Blueprint, word_count: S
 var errand: (Blueprint, News)? = none
 
 // The maker goes on editing meanwhile, so news only counts while it's of the draft as it now is.
-pub live news: News =
-  if @errand is some((plan, heard)) and builder.design == some(plan) { heard } else { :unsent }
+pub live news: News = if @errand is some((plan, heard)) and builder.design == some(plan) {
+  heard
+} else {
+  :unsent
+}
 
 pub action send() {
   restart if running

@@ -28,9 +28,15 @@ pub view BuildButton() {
     <span class="wide-only">"Build"</span>
   </button>
   if @is_asking {
-    <dialog.AlertDialog class="confirm" aria-label="Replace your draft?" on.close={@is_asking = false}>
+    <dialog.AlertDialog
+      class="confirm"
+      aria-label="Replace your draft?"
+      on.close={@is_asking = false}
+    >
       <h2>"Replace your draft?"</h2>
-      <p>"It has edits that you haven't played yet. A copy of this kitchen would take its place."</p>
+      <p>
+        "It has edits that you haven't played yet. A copy of this kitchen would take its place."
+      </p>
       <div class="confirm-buttons">
         <button on.click={@is_asking = false}>"Cancel"</button>
         <button autofocus on.click={builder.open()}>"Open my draft"</button>

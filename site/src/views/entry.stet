@@ -28,7 +28,9 @@ pub view Entry(delivery: Delivery) {
     <div class="forecast">
       if not preview.letters.is_empty() { <Tiles kitchen={delivery.kitchen} hauled={preview}/> }
       <p id="verdict" role="status">
-        if game.place == :kitchen(:numbered(1)) and delivery.hauls.is_empty() and preview.letters.is_empty() {
+        if game.place == :kitchen(:numbered(1))
+            and delivery.hauls.is_empty()
+            and preview.letters.is_empty() {
           "Try "
           <b>"chess"</b>
           ". The C ant tugs once, the S ant tugs twice, and the other letters do nothing."

@@ -24,7 +24,9 @@ pub view Letters(design: Design) {
             value={Int(member.letter)}
             on.change={builder.set_letter(i, Letter(value))}
           >
-            for letter in Int('a')..=Int('z') { <option value={letter}>{capital(u8(letter))}</option> }
+            for letter in Int('a')..=Int('z') {
+              <option value={letter}>{capital(u8(letter))}</option>
+            }
           </select>
           <span class="way" style.rotate="{in_degrees(member.heading(design.pose().angle))}deg">
             <Icon name={icons.arrow_right}/>

@@ -10,7 +10,12 @@ pub view Pantry() {
   <h3 id="pantry">"Add a thing"</h3>
   <div class="pantry" role="group" aria-labelledby="pantry">
     for look in adding.kinds {
-      <button class="plain" aria-label="Add {wording.kind(look)}" title="Add {wording.kind(look)}" on.click={builder.add(look)}>
+      <button
+        class="plain"
+        aria-label="Add {wording.kind(look)}"
+        title="Add {wording.kind(look)}"
+        on.click={builder.add(look)}
+      >
         <canvas width="96" height="96" aria-hidden="true" on.mount={paint(element, look)}></canvas>
         <small>{wording.capitalized(wording.kind(look))}</small>
       </button>
