@@ -34,6 +34,9 @@ pub type Fault =
 // A design that keeps every limit. Only one of these can go to the scouts, or into a link.
 pub type Blueprint = Design where faults_of(it).is_empty()
 
+// A name that a Blueprint can have.
+pub type Name = Text where name_faults(it).is_empty()
+
 // The limits again, in their owner's own numbers.
 pub spec fn keeps_limits(design: Design) -> Bool {
   is_good_name(design.name)
@@ -79,7 +82,7 @@ pub fn faults_of(design: Design) -> List<Fault> {
   name_faults(design.name) + place_faults(design) + piece_faults(design) + crew_faults(design.crew)
 }
 
-fn name_faults(name: Str) -> List<Fault> {
+pub fn name_faults(name: Str) -> List<Fault> {
   claim result.is_empty() == is_good_name(name)
 
   if name.char_list().all(it => it.is_space()) { return [:unnamed] }
@@ -182,6 +185,16 @@ pub fn kitchen_of(plan: Blueprint) -> Kitchen {
   claim not result.is_home(result.start)
 
   Kitchen { things: plan.things(), start: plan.pose(), nest: plan.hole(), crew: plan.crew }
+}
+
+pub fn renamed(plan: Blueprint, name: Name) -> Blueprint {
+  claim result == Design { ..plan, name }
+  claim never panics
+
+  // The scouts and the rules get the very same kitchen, so the same words make the same delivery.
+  claim kitchen_of(result) == kitchen_of(plan)
+
+  Blueprint(Design { ..plan, name })
 }
 
 // The items that are marked for a fault.

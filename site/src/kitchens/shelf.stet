@@ -1,6 +1,6 @@
 // The home-made kitchens that have been played, and their games. They're saved apart from the 64.
 import json { Json }
-import ../building/limits { Blueprint }
+import ../building/limits { Blueprint, Name, renamed }
 import ../building/link
 import ./progress { Record, by_kitchen }
 
@@ -8,6 +8,10 @@ import ./progress { Record, by_kitchen }
 // numbered kitchen has been played since.
 pub data Shelf { records: Map<Blueprint, Record> = Map(), last_played: Blueprint? = none }
 Shelf is Json
+
+// Why a kitchen can't be renamed: it's no longer on the shelf, or another one there differs from it
+// only by already having that name.
+pub type Refusal = gone | taken
 
 const last_played_mark = "last"
 
@@ -34,6 +38,41 @@ pub fn Shelf.remove(edit self, plan: Blueprint) {
 
   @records.retain((other, _) => other != plan)
   if @last_played == some(plan) { @last_played = none }
+}
+
+pub fn Shelf.rename(edit self, plan: Blueprint, name: Name) {
+  spec wanted = renamed(plan, name)
+  spec before = old @records
+
+  claim succeeds == (before.has(plan) and (name == plan.name or not before.has(wanted)))
+  claim if fails or name == plan.name { identical(self, old self) }
+
+  // It's listed once, in the same place, and its words and stars go with it.
+  claim if succeeds {
+    @records.keys() == before.keys().map(it => if it == plan { wanted } else { it })
+  }
+
+  claim if succeeds { @records.get(wanted) == before.get(plan) }
+  claim if succeeds {
+    @last_played == if old @last_played == some(plan) { some(wanted) } else { old @last_played }
+  }
+
+  // Nobody loses a game by it, and no other kitchen's changes.
+  claim @records.values() == before.values()
+  claim every other, record in before { other == plan or @records.get(other) == record }
+
+  if not @records.has(plan) { fail Refusal.gone }
+  if name == plan.name { return }
+  now = renamed(plan, name)
+  if @records.has(now) { fail Refusal.taken }
+
+  var records = Map<Blueprint, Record>()
+  for other, record in @records {
+    records[if other == plan { now } else { other }] = record
+  }
+
+  @records = records
+  if @last_played == some(plan) { @last_played = now }
 }
 
 // Each kitchen is saved on a line of its own, as its link's code and then its record. In one piece

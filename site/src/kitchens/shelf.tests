@@ -27,6 +27,32 @@ test "kitchens are listed once each, newest first, however they're visited or re
   expect shelf.last_played == named("a")
 }
 
+test "a renamed kitchen keeps its game and its place, and is the last played just if it was" {
+  records = List.filled_by(3, i => Record {
+    words: ["book"],
+    had_hint: i == 1,
+    stars: i + 1,
+    fewest_words: 4 + i,
+  })
+
+  var shelf = shelf_of(records)
+  shelf.rename(named("Floor 1"), "Middle")
+  expect shelf.last_played == named("Floor 2")
+  shelf.rename(named("Floor 2"), "Newest")
+  expect shelf.last_played == named("Newest")
+  expect shelf.newest_first() == [named("Newest"), named("Middle"), named("Floor 0")]
+  expect shelf.records.values() == records
+}
+
+test "a rename never takes another kitchen's place, nor brings back one that has gone" {
+  before = shelf_of([Record { stars: 3 }, each(Record {}, Record { words: ["zoo"] })])
+  var shelf = copy before
+  expect shelf.rename(named("Floor 0"), "Floor 1") fails :taken
+  expect shelf.rename(named("Floor 7"), "Floor 8") fails :gone
+  shelf.rename(named("Floor 0"), "Floor 0")
+  expect to_saved(shelf) == to_saved(before)
+}
+
 test "damage anywhere in one kitchen's line costs no other kitchen anything" {
   saved = shelf_of(List.filled_by(3, i => Record { words: ["book"], stars: i + 1 }))
   text = to_saved(saved)
