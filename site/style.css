@@ -316,8 +316,13 @@ body { background: none }
 .chooser .result { display: flex; align-items: center; gap: 8px }
 .home-made { margin-top: 12px; padding-top: 16px; border-top: 1px solid var(--border); outline: none }
 .home-made :is(ul, li, p) { margin: 0; padding: 0; list-style: none }
-.home-made li { display: grid; grid-template-rows: 1fr auto }
-.home-made li > button { justify-self: start; color: var(--muted-foreground) }
+.home-made li { display: grid; grid-row: span 2; grid-template: subgrid / minmax(0, 1fr); gap: 0 }
+.home-made .actions { display: flex; flex-wrap: wrap; align-self: start }
+.home-made .actions button { color: var(--muted-foreground) }
+.rename { display: grid; grid-template-columns: 1fr 1fr; align-content: start; gap: 6px; padding: 6px 4px }
+.rename :is(input, p) { grid-column: 1 / -1; width: 100%; min-width: 0 }
+.rename p { font-size: 0.8125rem }
+.rename p:empty { position: absolute }
 
 .help { width: min(540px, 100vw - 24px); max-width: none }
 .help li + li { margin-top: 8px }

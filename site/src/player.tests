@@ -22,6 +22,11 @@ pub fn open_saved(progress: Str, address: Str = "/") -> BrowserTab {
   tab
 }
 
+pub fn visit(tab: BrowserTab, address: Str) {
+  tab.visit(address)
+  wait_for_scouts(tab)
+}
+
 pub fn link_to(design: Design) -> Text { "/?m={link.code_of(design)}" }
 
 // The link that was copied, without its scheme and host.

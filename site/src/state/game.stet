@@ -1,7 +1,7 @@
 // The kitchen that's being played, and what the player can do in it.
 import router
 import worker
-import ../building/limits { Blueprint }
+import ../building/limits { Blueprint, Name, renamed }
 import ../kitchens/attempt { Attempt }
 import ../kitchens/puzzle { Id, scout }
 import ./address { Place }
@@ -60,6 +60,12 @@ task open_kitchen {
 pub fn remove(plan: Blueprint) {
   saved.forget(plan)
   if @place == :kitchen(:home_made(plan)) { router.replace(address.of(saved.last_played())) }
+}
+
+pub fn rename(plan: Blueprint, name: Name) {
+  if name == plan.name { return }
+  saved.rename(plan, name)
+  if @place == :kitchen(:home_made(plan)) { router.replace(address.of(:home_made(renamed(plan, name)))) }
 }
 
 // Another tab may be playing the same kitchen.

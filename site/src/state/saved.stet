@@ -1,7 +1,7 @@
 // The player's progress, which is kept in the browser. Only words are saved, and never a position,
 // so a saved game has to go through the rules again when it's opened.
 import storage
-import ../building/limits { Blueprint }
+import ../building/limits { Blueprint, Name }
 import ../kitchens/attempt { Attempt }
 import ../kitchens/progress { Progress, Record, from_saved }
 import ../kitchens/puzzle { Id }
@@ -46,6 +46,8 @@ pub fn note_visit(id: Id) {
 }
 
 pub fn forget(plan: Blueprint) { @home_made.change(it => it.remove(plan)) }
+
+pub fn rename(plan: Blueprint, name: Name) { @home_made.change(it => it.rename(plan, name)) }
 
 pub fn newer_than(seen: Attempt) -> Attempt? {
   if seen.puzzle.id is :numbered(number) and not @slot.value.records.has(number) { return none }

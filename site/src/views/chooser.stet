@@ -4,6 +4,7 @@ import browser
 import icons { Icon }
 import widgets/dialog
 import ../building/limits { Blueprint }
+import ../building/link
 import ../kitchens/plans
 import ../kitchens/puzzle { Id, Number, last_number, plan_for }
 import ../picture/scenery
@@ -12,6 +13,7 @@ import ../rules/kitchen { Thing }
 import ../state/address
 import ../state/game
 import ../state/saved
+import ./rename_form { RenameForm }
 import ./stars { Stars }
 
 pub view Chooser(on.close) {
@@ -66,6 +68,21 @@ view HomeMade(on.choose) {
   // The last page goes when its last kitchen is removed.
   live page = min(@wanted_page, @pages.size - 1)
 
+  // The kitchen whose name is being typed.
+  var renaming: Blueprint? = none
+
+  // The page may be turned, or another tab may rename or remove that kitchen.
+  task drop_unseen_field {
+    run while @renaming is some(plan) and not (@pages.get(@page)?.has(plan) else false)
+
+    @renaming = none
+  }
+
+  fn close_field(plan: Blueprint) {
+    @renaming = none
+    Window.focus(rename_id(plan))
+  }
+
   <section class="home-made" aria-label="Home-made" tabindex="-1">
     <header>
       <h2>"Home-made"</h2>
@@ -99,13 +116,27 @@ view HomeMade(on.choose) {
               nest={plan.hole()}
               on.choose={on.choose()}
             />
-            <button
-              class="ghost small"
-              aria-label="Remove {plan.name}"
-              on.click={await remove(plan)}
-            >
-              <Icon name={icons.trash_2}/>"Remove"
-            </button>
+            if @renaming == some(plan) {
+              <RenameForm plan={plan} on.close={close_field(value)}/>
+            } else {
+              <div class="actions">
+                <button
+                  id={rename_id(plan)}
+                  class="ghost small"
+                  aria-label="Rename {plan.name}"
+                  on.click={@renaming = plan}
+                >
+                  <Icon name={icons.pencil}/>"Rename"
+                </button>
+                <button
+                  class="ghost small"
+                  aria-label="Remove {plan.name}"
+                  on.click={await remove(plan)}
+                >
+                  <Icon name={icons.trash_2}/>"Remove"
+                </button>
+              </div>
+            }
           </li>
         }
       </ul>
@@ -114,6 +145,9 @@ view HomeMade(on.choose) {
     }
   </section>
 }
+
+// Two kitchens can have the same name, and a place in the list can change.
+fn rename_id(plan: Blueprint) -> HtmlName { "rename-{link.code_of(plan)}" }
 
 fn remove(plan: Blueprint) {
   is_sure = await dialog.confirm(

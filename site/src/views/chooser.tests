@@ -2,6 +2,7 @@ import test_tabs { BrowserTab, css, open_blank_tab, role, wait }
 import ../building/design { Design, Spot }
 import ../building/samples { bare_floor }
 import ../kitchens/shelf { Shelf }
+import ../lister { home_made, open_rename, rename_at }
 import ../player { get_home, link_to, open_kitchen, play, played, wait_for_scouts, way_home }
 
 with test_tabs
@@ -38,10 +39,8 @@ test "the chooser opens at the round being played, and ends at the last kitchen"
   expect tab.is_visible("Kitchens 57 to 64") and tab.is_disabled("Later kitchens")
 }
 
-fn home_made(tab: BrowserTab) -> List<Text> { tab.texts(css(".home-made a")) }
-
 fn remove_at(tab: BrowserTab, place: Int) {
-  tab.click(css(".home-made li:nth-child({place}) button"))
+  tab.click(css(".home-made li:nth-child({place}) [aria-label^=Remove]"))
   tab.click("Remove it")
 }
 
@@ -58,7 +57,7 @@ test "home-made kitchens are listed newest first, and Remove asks and then forge
   tab.click("Kitchens")
   expect home_made(tab) == ["Bare Floor 4 words", "Bare Floor"]
   expect tab.count(css(".home-made li:first-child .earned")) == 3
-  tab.click(css(".home-made li:first-child button"))
+  tab.click(css(".home-made li:first-child [aria-label^=Remove]"))
   expect tab.is_visible("Remove “Bare Floor”?")
   tab.press("escape")
   expect home_made(tab).size == 2
@@ -104,6 +103,12 @@ test "many home-made kitchens are shown eight at a time" {
   expect home_made(tab).join("") == "98765432" and tab.is_disabled("Newer kitchens")
   tab.click("Older kitchens")
   expect home_made(tab) == ["1"] and tab.is_disabled("Older kitchens")
+  rename_at(tab, 1, "Oldest")
+  expect home_made(tab) == ["Oldest"] and tab.is_focused("Rename Oldest")
+  open_rename(tab, 1)
+  tab.click("Newer kitchens")
+  tab.click("Older kitchens")
+  expect not tab.is_visible("New name")
   remove_at(tab, 1)
   expect home_made(tab).join("") == "98765432" and not tab.is_visible("Older kitchens")
 }

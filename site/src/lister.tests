@@ -1,0 +1,20 @@
+// What the tests of the Home-made list share. A kitchen's place in it counts from 1.
+import test_tabs { BrowserTab, css }
+
+pub fn home_made(tab: BrowserTab) -> List<Text> { tab.texts(css(".home-made a")) }
+
+pub fn open_rename(tab: BrowserTab, place: Int) {
+  tab.click(css(".home-made li:nth-child({place}) [aria-label^=Rename]"))
+}
+
+pub fn rename_at(tab: BrowserTab, place: Int, name: Str) {
+  open_rename(tab, place)
+  tab.type("New name", name)
+  tab.press("enter")
+}
+
+// Opens Kitchens, and renames the newest.
+pub fn rename(tab: BrowserTab, name: Str) {
+  tab.click("Kitchens")
+  rename_at(tab, 1, name)
+}

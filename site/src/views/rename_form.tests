@@ -1,0 +1,121 @@
+import test_tabs { BrowserTab, css, role }
+import ../building/design { Design }
+import ../building/samples { bare_floor }
+import ../lister { home_made, open_rename, rename, rename_at }
+import ../maker { put, scout_and_play }
+import ../player { link_to, open_kitchen, play, played, visit, wait_for_scouts }
+
+with test_tabs
+
+fn is_back_at_rename(tab: BrowserTab, name: Str) -> Bool {
+  tab.is_visible(role(:dialog, "Kitchens"))
+    and not tab.is_visible("New name")
+    and tab.is_focused("Rename {name}")
+}
+
+test "Rename opens the name, selected, and however the field closes the focus is back on Rename" {
+  set_time_limit(120s)
+  tab = open_kitchen(link_to(bare_floor()))
+  if each(false, true) { visit(tab, "/?kitchen=1") }
+  tab.click("Kitchens")
+  open_rename(tab, 1)
+  expect tab.value("New name") == "Bare Floor" and tab.is_focused("New name")
+  tab.press("x")
+  expect tab.value("New name") == "x"
+  (step, name) = each<(Text, Text)>(
+    ("enter", "x"),
+    ("Save", "x"),
+    ("escape", "Bare Floor"),
+    ("Cancel", "Bare Floor"),
+  )
+  if step is "Save" | "Cancel" { tab.click(step) } else { tab.press(step) }
+  expect home_made(tab) == [name] and is_back_at_rename(tab, name)
+  tab.press("escape")
+  expect tab.count(role(:dialog)) == 0
+}
+
+test "a name that breaks the builder's limits is refused, with the builder's reason" {
+  set_time_limit(120s)
+  tab = open_kitchen(link_to(bare_floor()))
+  before = tab.stored(:local, "home_made")
+  tab.click("Kitchens")
+  (name, reason) = each<(Text, Text)>(
+    ("", "The kitchen needs a name."),
+    ("   ", "The kitchen needs a name."),
+    ("w".repeat(31), "The name can have at most 30 characters."),
+  )
+  open_rename(tab, 1)
+  tab.type("New name", name)
+  tab.click("Save")
+  expect tab.texts(css(".rename [role=alert]")) == [reason]
+  expect tab.value("New name") == name and tab.is_focused("New name")
+  tab.press("escape")
+  expect home_made(tab) == ["Bare Floor"] and is_back_at_rename(tab, "Bare Floor")
+  expect tab.stored(:local, "home_made") == before
+  for longest in ["w".repeat(30), "🐜".repeat(30)] {
+    rename_at(tab, 1, longest)
+    expect home_made(tab) == [longest]
+  }
+}
+
+test "saving the present name changes nothing" {
+  tab = open_kitchen(link_to(bare_floor()))
+  play(tab, ["book"])
+  before = tab.stored(:local, "home_made")
+  tab.click("Kitchens")
+  open_rename(tab, 1)
+  tab.press("enter")
+  expect is_back_at_rename(tab, "Bare Floor") and played(tab) == ["book"]
+  expect tab.stored(:local, "home_made") == before and tab.address() == link_to(bare_floor())
+}
+
+test "renaming a kitchen that isn't shown keeps its place and its words, and doesn't open it" {
+  set_time_limit(120s)
+  tab = open_kitchen(link_to(bare_floor()))
+  play(tab, ["book"])
+  tab.click("Build")
+  put(tab, "Nest", 461, 300)
+  scout_and_play(tab)
+  play(tab, ["look"])
+  visit(tab, "/?kitchen=1")
+  play(tab, ["chess"])
+  tab.click("Kitchens")
+  rename_at(tab, 2, "First try")
+  expect home_made(tab) == ["Bare Floor", "First try"] and is_back_at_rename(tab, "First try")
+  expect tab.texts(css("aside h2")) == ["The First Crumb"] and tab.address() == "/?kitchen=1"
+  visit(tab, "/")
+  expect tab.address() == "/?kitchen=1" and played(tab) == ["chess"]
+  tab.click("Kitchens")
+  rename_at(tab, 2, "Bare Floor")
+  expect home_made(tab) == ["Bare Floor", "Bare Floor"]
+  expect tab.is_focused(css(".home-made li:last-child [aria-label^=Rename]"))
+  tab.click(css(".home-made li:last-child a"))
+  wait_for_scouts(tab)
+  expect played(tab) == ["book"] and tab.address() == link_to(bare_floor())
+}
+
+test "a name that would make a kitchen the same as another is refused, and both keep their games" {
+  tab = open_kitchen(link_to(bare_floor()))
+  play(tab, ["book", "look", "hook", "zoo"])
+  visit(tab, link_to(Design { ..bare_floor(), name: "Twin" }))
+  play(tab, ["zoo"])
+  before = tab.stored(:local, "home_made")
+  rename(tab, "Bare Floor")
+  expect tab.texts(css(".rename [role=alert]")) == [taken] and tab.is_focused("New name")
+  expect home_made(tab) == ["Twin", "Bare Floor 4 words"] and played(tab) == ["zoo"]
+  expect tab.stored(:local, "home_made") == before and tab.texts(css("aside h2")) == ["Twin"]
+  tab.type("New name", "Bare Floor 2")
+  expect not tab.is_visible(taken)
+}
+
+test "one field is open at a time, and Escape closes it wherever the focus is" {
+  tab = open_kitchen(link_to(bare_floor()))
+  visit(tab, link_to(Design { ..bare_floor(), name: "Twin" }))
+  tab.click("Kitchens")
+  open_rename(tab, 1)
+  tab.type("New name", "Dropped")
+  open_rename(tab, 2)
+  expect tab.value("New name") == "Bare Floor" and tab.is_focused("New name")
+  tab.press_in("Close", "escape")
+  expect home_made(tab) == ["Twin", "Bare Floor"] and is_back_at_rename(tab, "Bare Floor")
+}
