@@ -50,7 +50,7 @@ view Page() {
       :kitchen(id) => match game.stage {
         :scouting => <Scouting id={id}/>
         :impassable => <Impassable on.choose={@overlay = :kitchens}/>
-        :ready(current) => <Table current={current} key={current.puzzle.id}/>
+        :ready(current) => <Table current={current} key={game.visit}/>
       }
       :builder => if builder.design is some(design) { <Workshop design={design}/> }
       :bad_link(problem) => <BadLink problem={problem} on.choose={@overlay = :kitchens}/>

@@ -13,8 +13,8 @@ pub fn rename_at(tab: BrowserTab, place: Int, name: Str) {
   tab.press("enter")
 }
 
-// Opens Kitchens, and renames the newest.
-pub fn rename(tab: BrowserTab, name: Str) {
+// Opens Kitchens too.
+pub fn rename_newest(tab: BrowserTab, name: Str) {
   tab.click("Kitchens")
   rename_at(tab, 1, name)
 }

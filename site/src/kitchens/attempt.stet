@@ -1,5 +1,6 @@
 // A player's attempt at a puzzle. It's all that the page can play, and only this file can change
 // one.
+import ../building/limits { Name }
 import ../rules/delivery { Delivery }
 import ./progress { Stars, stars_for }
 import ./puzzle { Puzzle }
@@ -52,6 +53,12 @@ pub fn Attempt.note_hint(edit self) {
   claim @had_hint and @delivery == old @delivery and @puzzle == old @puzzle
 
   @had_hint = true
+}
+
+pub fn Attempt.rename(edit self, name: Name) {
+  claim @delivery == old @delivery and @had_hint == old @had_hint and @stars() == old @stars()
+
+  @puzzle.rename(name)
 }
 
 // What the attempt earns, once the cracker is home.

@@ -1,6 +1,6 @@
 // Kitchens that are ready to play. The page can get one only from `scout`.
 import random
-import ../building/limits { Blueprint, kitchen_of }
+import ../building/limits { Blueprint, Name, kitchen_of, renamed }
 import ../rules/delivery { Delivery }
 import ../rules/kitchen { Kitchen }
 import ../scouts/search
@@ -32,6 +32,16 @@ pub fn Puzzle.kitchen(self) -> read Kitchen { @route.kitchen }
 
 // How many words the scouts needed.
 pub fn Puzzle.par(self) -> Size { @route.hauls.size }
+
+// The scouts' way still holds, so they needn't go again. One of the 64 keeps its name.
+pub fn Puzzle.rename(edit self, name: Name) {
+  claim @route == old @route
+  claim if old @id is :home_made(plan) { @id == :home_made(renamed(plan, name)) } else { self == old self }
+
+  :home_made(plan) = @id else return
+  @id = :home_made(renamed(plan, name))
+  @name = name
+}
 
 pub fn scout(id: Id) -> Puzzle? {
   claim if result is some(found) { found.id == id }

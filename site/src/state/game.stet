@@ -19,6 +19,9 @@ pub live place: Place = @named else :kitchen(saved.last_played())
 pub var stage = Stage.scouting
 pub live current: Attempt? = if @stage is :ready(game) { game } else { none }
 
+// How many times a kitchen has been opened. Unlike the puzzle's id, a rename doesn't change it.
+pub var visit = 0
+
 // The cracker has been seen to reach the nest, and so the page offers the replay.
 pub var has_arrived = false
 pub var replayed = Replayed.player
@@ -38,6 +41,10 @@ task name_kitchen {
 task open_kitchen {
   restart on @place
 
+  // After a rename, the address only follows the game.
+  if @current is some(game) and @place == :kitchen(game.puzzle.id) { return }
+
+  @visit += 1
   @stage = :scouting
   playback.clear()
   leave_replay()
@@ -65,7 +72,13 @@ pub fn remove(plan: Blueprint) {
 pub fn rename(plan: Blueprint, name: Name) {
   if name == plan.name { return }
   saved.rename(plan, name)
-  if @place == :kitchen(:home_made(plan)) { router.replace(address.of(:home_made(renamed(plan, name)))) }
+  if @place == :kitchen(:home_made(plan)) {
+    if edit @stage is :ready(game) { game.rename(name) }
+    router.replace(address.of(:home_made(renamed(plan, name))))
+  }
+
+  // This tab may have slept through some moves, or be showing the name that's just been given back.
+  catch_up()
 }
 
 // Another tab may be playing the same kitchen.

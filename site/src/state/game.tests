@@ -1,6 +1,11 @@
 import random
-import test_tabs { BrowserTab, css, open_tab }
-import ../player { get_home, open_kitchen, played, wait_for_scouts }
+import test_tabs { BrowserTab, becomes_true, css, open_tab, role, wait }
+import ../building/design { Design }
+import ../building/samples { bare_floor }
+import ../lister { home_made, rename_newest }
+import ../player {
+  copied_address, get_home, link_to, open_kitchen, played, shows_cracker_at, wait_for_scouts,
+}
 
 with test_tabs
 
@@ -95,4 +100,99 @@ test "each step of a tab's history keeps its kitchen, whatever another tab does"
 test "the address names its kitchen before the scouts are back, and keeps its other parameters" {
   tab = open_tab("/?from=mail&kitchen=pie")
   expect tab.count(css("canvas")) == 0 and tab.address() == "/?kitchen=1&from=mail"
+}
+
+fn link_named(name: Str) -> Text { link_to(Design { ..bare_floor(), name }) }
+
+// The page shows Bare Floor under this name, with these words played, and its address names it.
+fn is_in(tab: BrowserTab, name: Str, words: [Text]) -> Bool {
+  tab.texts(css("aside h2")) == [name]
+    and tab.address() == link_named(name)
+    and played(tab) == words
+}
+
+test "the kitchen that's shown takes its new name at once, and keeps its words and its stars" {
+  set_time_limit(120s)
+  name = "Zoë & Al's #1 <b>"
+  tab = open_kitchen(link_to(bare_floor()))
+  player.play(tab, ["book", "look", "hook", "zoo"])
+  tab.click("Start over")
+  tab.click("Take them back")
+  player.play(tab, ["book"])
+  wait(1s)
+  rename_newest(tab, name)
+  for way_in in ["stay", "reload", "plain address"] {
+    if way_in != "stay" {
+      if way_in == "reload" { tab.reload() } else { tab.visit("/") }
+      wait_for_scouts(tab)
+      tab.click("Kitchens")
+    }
+
+    expect home_made(tab) == ["{name} 4 words"] and tab.count(css(".home-made .earned")) == 3
+    expect tab.attribute(css(".home-made a"), "aria-current") == "true"
+    tab.click("Close")
+    expect is_in(tab, name, ["book"]) and shows_cracker_at(tab, 220.0, 300.0)
+  }
+}
+
+test "a rename doesn't forgive a hint, and Copy link gives the new name" {
+  set_time_limit(120s)
+  tab = open_kitchen(link_to(bare_floor()))
+  player.play(tab, ["book"])
+  tab.click("Hint")
+  expect becomes_true(1s, () => tab.value("Your word") != "")
+  hint = tab.value("Your word")
+  rename_newest(tab, "Runway")
+  tab.click("Close")
+  expect tab.value("Your word") == hint
+  tab.type("Your word", "")
+  player.play(tab, ["look", "hook", "zoo"])
+  wait(3s)
+  expect tab.is_visible("Home in 4 words!") and tab.is_visible(role(:img, "1 of 3 stars"))
+  tab.click("Copy link")
+  friend = open_tab(copied_address(tab), browser: "friend")
+  wait_for_scouts(friend)
+  expect is_in(friend, "Runway", [])
+  expect friend.is_visible("Home-made. The scouts got home in 4 words.")
+}
+
+test "a rename adds no step for Back, and the old link then starts afresh" {
+  set_time_limit(120s)
+  tab = open_kitchen("/?kitchen=1")
+  player.visit(tab, link_to(bare_floor()))
+  player.play(tab, ["book"])
+  rename_newest(tab, "Runway")
+  tab.back()
+  expect is_in_kitchen(tab, 1)
+  tab.forward()
+  wait_for_scouts(tab)
+  expect is_in(tab, "Runway", ["book"])
+  player.visit(tab, link_to(bare_floor()))
+  expect is_in(tab, "Bare Floor", [])
+  tab.click("Kitchens")
+  expect home_made(tab) == ["Bare Floor", "Runway"]
+  tab.click(css(".home-made strong", text: "Runway"))
+  wait_for_scouts(tab)
+  expect is_in(tab, "Runway", ["book"])
+}
+
+test "a rename leaves the zoom and the replay where they were, and offers no old link" {
+  set_time_limit(120s)
+  tab = open_kitchen(link_to(bare_floor()))
+  player.play(tab, ["book", "look", "hook", "zoo"])
+  tab.double_click(css("#action"))
+  wait(3s)
+  tab.click("The scouts'")
+  tab.type("Replay position", "50")
+  tab.click("Copy link")
+  zoomed = tab.bounding_box(css("#action"))
+  expect tab.is_visible("Link copied. Send it to a friend!")
+  rename_newest(tab, "Runway")
+  expect tab.is_focused("Rename Runway")
+  tab.click("Close")
+  expect tab.value("Replay position") == "50" and tab.is_visible("The scouts' 4 words")
+  expect tab.bounding_box(css("#action")) == zoomed
+  expect not tab.is_visible("Link copied. Send it to a friend!")
+  tab.click("Copy link")
+  expect copied_address(tab) == link_named("Runway")
 }

@@ -25,13 +25,13 @@ pub action ask() {
   var word = next_word(Advice { route: current.puzzle.route, from: 0 }, asked)
   if @advice is some(earlier) { word = next_word(earlier, asked) else word }
   if word is none {
-    typed = draft.typed
+    (typed, visit) = (draft.typed, game.visit)
     way = await worker.run(() => search.finish(asked)) else search.finish(asked)
     @advice = way.map(route => Advice { route, from: asked.hauls.size })
 
     // The player may have gone on while the scouts were looking, even to a kitchen that differs
     // only in its name.
-    if game.current?.puzzle.id != some(current.puzzle.id) { return }
+    if game.visit != visit { return }
     if game.current?.delivery != some(asked) or draft.typed != typed { return }
     if @advice is some(fresh) { word = next_word(fresh, asked) }
   }

@@ -1,7 +1,7 @@
 import test_tabs { BrowserTab, css, role }
 import ../building/design { Design }
 import ../building/samples { bare_floor }
-import ../lister { home_made, open_rename, rename, rename_at }
+import ../lister { home_made, open_rename, rename_newest, rename_at }
 import ../maker { put, scout_and_play }
 import ../player { link_to, open_kitchen, play, played, visit, wait_for_scouts }
 
@@ -100,7 +100,7 @@ test "a name that would make a kitchen the same as another is refused, and both 
   visit(tab, link_to(Design { ..bare_floor(), name: "Twin" }))
   play(tab, ["zoo"])
   before = tab.stored(:local, "home_made")
-  rename(tab, "Bare Floor")
+  rename_newest(tab, "Bare Floor")
   expect tab.texts(css(".rename [role=alert]")) == [taken] and tab.is_focused("New name")
   expect home_made(tab) == ["Twin", "Bare Floor 4 words"] and played(tab) == ["zoo"]
   expect tab.stored(:local, "home_made") == before and tab.texts(css("aside h2")) == ["Twin"]
