@@ -1,8 +1,9 @@
 import random
 import test_tabs { BrowserTab, becomes_true, css, open_tab, role, wait }
 import ../building/design { Design }
+import ../building/link
 import ../building/samples { bare_floor }
-import ../lister { home_made, rename_newest }
+import ../lister { home_made, open_rename, rename_newest }
 import ../player {
   copied_address, get_home, link_to, open_kitchen, played, shows_cracker_at, wait_for_scouts,
 }
@@ -195,4 +196,92 @@ test "a rename leaves the zoom and the replay where they were, and offers no old
   expect not tab.is_visible("Link copied. Send it to a friend!")
   tab.click("Copy link")
   expect copied_address(tab) == link_named("Runway")
+}
+
+test "another tab that shows the old name starts afresh, and has the game if the name comes back" {
+  set_time_limit(120s)
+  (tab, other) = (open_kitchen(link_to(bare_floor())), open_kitchen(link_to(bare_floor())))
+  player.play(tab, ["book"])
+  rename_newest(tab, "Runway")
+  expect is_in(tab, "Runway", ["book"]) and is_in(other, "Bare Floor", [])
+  rename_newest(other, "Bare Floor")
+  expect is_in(tab, "Runway", []) and is_in(other, "Bare Floor", ["book"])
+  tab.click("Close")
+  player.play(tab, ["zoo"])
+  expect home_made(other) == ["Runway", "Bare Floor"] and played(other) == ["book"]
+}
+
+test "words that another tab plays while the field is open go to the new name" {
+  set_time_limit(120s)
+  tab = open_kitchen(link_to(bare_floor()))
+  player.play(tab, ["book"])
+  tab.click("Kitchens")
+  open_rename(tab, 1)
+  tab.type("New name", "Runway")
+  elsewhere = tab.stored(:local, "home_made").map(it => it.replace("book", "zoo"))
+  tab.store(:local, "home_made", elsewhere, is_heard: each(true, false))
+  tab.click("Save")
+  expect is_in(tab, "Runway", ["zoo"]) and home_made(tab) == ["Runway"]
+}
+
+test "a kitchen that another tab has renamed meanwhile isn't brought back" {
+  set_time_limit(120s)
+  tab = open_kitchen(link_to(bare_floor()))
+  player.play(tab, ["book"])
+  tab.click("Kitchens")
+  open_rename(tab, 1)
+  tab.type("New name", "Mine")
+  (from, to) = (link.code_of(bare_floor()), link.code_of(Design { ..bare_floor(), name: "Theirs" }))
+  elsewhere = tab.stored(:local, "home_made").map(it => it.replace(from, to))
+  is_heard = each(true, false)
+  tab.store(:local, "home_made", elsewhere, is_heard: is_heard)
+  if not is_heard { tab.click("Save") }
+  expect home_made(tab) == ["Theirs"] and not tab.is_visible("New name")
+  expect is_in(tab, "Bare Floor", []) and tab.stored(:local, "home_made") == elsewhere
+}
+
+test "renaming the kitchen that's shown doesn't make it the one last played" {
+  tab = open_kitchen(link_to(bare_floor()))
+  _ = open_kitchen("/?kitchen=2")
+  rename_newest(tab, "Runway")
+  wait(1s)
+  tab.visit("/")
+  expect is_in_kitchen(tab, 2)
+}
+
+test "a rename leaves the builder open, and its draft as it was" {
+  tab = open_kitchen(link_to(bare_floor()))
+  tab.click("Build")
+  tab.press("right")
+  before = tab.stored(:local, "draft")
+  rename_newest(tab, "Runway")
+  tab.click("Close")
+  expect tab.value("Name") == "Bare Floor" and tab.stored(:local, "draft") == before
+  tab.click("Close the builder")
+  wait_for_scouts(tab)
+  expect is_in(tab, "Runway", [])
+}
+
+test "a rename that can't be saved says so, and costs no words" {
+  tab = open_kitchen(link_to(bare_floor()))
+  player.play(tab, ["book"])
+  tab.set_storage_full(true)
+  rename_newest(tab, "Runway")
+  expect is_in(tab, "Runway", ["book"])
+  expect tab.is_visible("Your changes couldn't be saved on this device.")
+  player.visit(tab, link_to(bare_floor()))
+  expect is_in(tab, "Bare Floor", ["book"])
+}
+
+test "a kitchen that's renamed while the scouts are out is listed once" {
+  tab = open_kitchen(link_to(bare_floor()))
+  player.play(tab, ["book"])
+  tab.reload()
+  tab.click("Kitchens")
+  open_rename(tab, 1)
+  tab.type("New name", "Runway")
+  expect tab.count(css("#action")) == 0
+  tab.press("enter")
+  wait_for_scouts(tab)
+  expect is_in(tab, "Runway", ["book"]) and home_made(tab) == ["Runway"]
 }

@@ -3,6 +3,7 @@ import test_tabs { BrowserTab, becomes_true, css, role, wait }
 import ../building/design { Design }
 import ../building/samples { bare_floor }
 import ../kitchens/published { published }
+import ../lister { rename_newest }
 import ../player { link_to, open_kitchen, play, played, wait_for_scouts }
 import ../words/words
 
@@ -123,4 +124,13 @@ test "a hint that's asked for in one kitchen costs no stars in its twin" {
   play(tab, ["book", "look", "hook"])
   wait(3s)
   expect tab.is_visible("Bare Floor") and tab.is_visible(role(:img, "2 of 3 stars"))
+}
+
+test "a hint that's on its way still comes if the kitchen is renamed" {
+  tab = open_kitchen(link_to(bare_floor()))
+  play(tab, ["so", "so"])
+  tab.click("Hint")
+  rename_newest(tab, "Runway")
+  expect tab.value("Your word") == ""
+  expect becomes_true(1s, () => tab.value("Your word") != "") and tab.is_focused("Rename Runway")
 }
