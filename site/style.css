@@ -321,8 +321,16 @@ body { background: none }
 .home-made .actions button { color: var(--muted-foreground) }
 .rename { display: grid; grid-template-columns: 1fr 1fr; align-content: start; gap: 6px; padding: 6px 4px }
 .rename :is(input, p) { grid-column: 1 / -1; width: 100%; min-width: 0 }
+.rename button { width: 100%; padding-inline: 0 }
 .rename p { font-size: 0.8125rem }
 .rename p:empty { position: absolute }
+
+/* A phone has two kitchens to a row, and no room for the icons. */
+@media (max-width: 500px) {
+  .home-made .actions button { flex: 1; min-height: 36px; padding-inline: 0 }
+  .home-made .actions svg { display: none }
+  .rename button { min-height: 36px }
+}
 
 .help { width: min(540px, 100vw - 24px); max-width: none }
 .help li + li { margin-top: 8px }

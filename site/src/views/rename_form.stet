@@ -18,6 +18,13 @@ pub view RenameForm(plan: Blueprint, on.close: Blueprint) {
     on.close(plan)
   }
 
+  // The focus alone would leave the reason and the buttons below the dialog's edge.
+  task stay_in_view {
+    restart on @refusal
+
+    Window.scroll_into_view("rename")
+  }
+
   fn save() {
     name = Name.of(@typed) else return refuse(wording.reason(limits.name_faults(@typed)[0], plan))
     game.rename(plan, name) catch problem {
@@ -37,7 +44,7 @@ pub view RenameForm(plan: Blueprint, on.close: Blueprint) {
     Window.focus("new-name")
   }
 
-  <form class="rename" on.submit={save()}>
+  <form id="rename" class="rename" on.submit={save()}>
     <input
       id="new-name"
       aria-label="New name"

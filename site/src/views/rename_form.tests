@@ -119,3 +119,26 @@ test "one field is open at a time, and Escape closes it wherever the focus is" {
   tab.press_in("Close", "escape")
   expect home_made(tab) == ["Twin", "Bare Floor"] and is_back_at_rename(tab, "Bare Floor")
 }
+
+test "Rename is beside Remove, and its field, reason and buttons are in view, even on a phone" {
+  set_time_limit(120s)
+  tab = open_kitchen(link_to(bare_floor()))
+  visit(tab, link_to(Design { ..bare_floor(), name: "W".repeat(30) }))
+  (width, height) = each((320, 568), (1280, 800))
+  tab.resize(width, height)
+  tab.click("Kitchens")
+  expect tab.bounding_box("Rename Bare Floor").y == tab.bounding_box("Remove Bare Floor").y
+  open_rename(tab, 2)
+  expect is_in_view(tab, "New name") and is_in_view(tab, "Cancel")
+  tab.type("New name", "W".repeat(30))
+  tab.press("enter")
+  expect is_in_view(tab, "New name")
+    and is_in_view(tab, css("#name-refusal"))
+    and is_in_view(tab, "Cancel")
+  expect not tab.overflows_horizontally(css(".chooser, .home-made li, .rename"))
+}
+
+fn is_in_view(tab: BrowserTab, target: Str) -> Bool {
+  (box, dialog) = (tab.bounding_box(target), tab.bounding_box(css(".chooser")))
+  dialog.y <= box.y and box.y + box.height <= dialog.y + dialog.height
+}
