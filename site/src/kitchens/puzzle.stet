@@ -36,7 +36,11 @@ pub fn Puzzle.par(self) -> Size { @route.hauls.size }
 // The scouts' way still holds, so they needn't go again. One of the 64 keeps its name.
 pub fn Puzzle.rename(edit self, name: Name) {
   claim @route == old @route
-  claim if old @id is :home_made(plan) { @id == :home_made(renamed(plan, name)) } else { self == old self }
+  claim if old @id is :home_made(plan) {
+    @id == :home_made(renamed(plan, name))
+  } else {
+    self == old self
+  }
 
   :home_made(plan) = @id else return
   @id = :home_made(renamed(plan, name))

@@ -66,13 +66,32 @@ pub fn Shelf.rename(edit self, plan: Blueprint, name: Name) {
   now = renamed(plan, name)
   if @records.has(now) { fail Refusal.taken }
 
-  var records = Map<Blueprint, Record>()
-  for other, record in @records {
-    records[if other == plan { now } else { other }] = record
+  @records = with_key_replaced(@records, plan, now)
+  if @last_played == some(plan) { @last_played = now }
+}
+
+// A Map can't change a key where it stands, so this builds another in the same order.
+fn with_key_replaced<K: Key + Copy>(records: Map<K, Record>, from: K, to: K) -> Map<K, Record> {
+  proved require not records.has(to)
+  claim result.size == records.size
+  claim every i in 0..records.size {
+    result.key_at(i) == (if records.key_at(i) == from { to } else { records.key_at(i) })
+      and result.value_at(i) == records.value_at(i)
   }
 
-  @records = records
-  if @last_played == some(plan) { @last_played = now }
+  var changed = Map<K, Record>()
+  for at in 0..records.size {
+    invariant changed.size == at
+    invariant every i in 0..at {
+      changed.key_at(i) == (if records.key_at(i) == from { to } else { records.key_at(i) })
+        and changed.value_at(i) == records.value_at(i)
+    }
+
+    key = records.key_at(at)
+    changed[if key == from { to } else { key }] = records.value_at(at)
+  }
+
+  changed
 }
 
 // Each kitchen is saved on a line of its own, as its link's code and then its record. In one piece
