@@ -131,7 +131,11 @@ view HomeMade(on.choose) {
                 <button
                   class="ghost small"
                   aria-label="Remove {plan.name}"
-                  on.click={await remove(plan)}
+                  on.click={
+                    // An open field would take the Escape that's meant for the question.
+                    @renaming = none
+                    await remove(plan)
+                  }
                 >
                   <Icon name={icons.trash_2}/>"Remove"
                 </button>

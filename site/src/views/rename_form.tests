@@ -142,3 +142,14 @@ fn is_in_view(tab: BrowserTab, target: Str) -> Bool {
   (box, dialog) = (tab.bounding_box(target), tab.bounding_box(css(".chooser")))
   dialog.y <= box.y and box.y + box.height <= dialog.y + dialog.height
 }
+
+test "Escape answers Remove's question, though another kitchen's field was open" {
+  tab = open_kitchen(link_to(bare_floor()))
+  visit(tab, link_to(Design { ..bare_floor(), name: "Twin" }))
+  tab.click("Kitchens")
+  open_rename(tab, 1)
+  tab.click("Remove Bare Floor")
+  expect tab.is_visible("Remove it")
+  tab.press("escape")
+  expect not tab.is_visible("Remove it") and home_made(tab) == ["Twin", "Bare Floor"]
+}
