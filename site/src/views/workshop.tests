@@ -1,4 +1,5 @@
 import test_tabs { BrowserTab, css, open_tab, role, wait }
+import ../lister { home_made }
 import ../maker { center, is_offered, news, open_builder, scout_and_play, send_scouts, sides }
 import ../player { copied_address, open_kitchen, play, played, wait_for_scouts, way_home }
 
@@ -95,6 +96,28 @@ test "Build asks only before it replaces edits that haven't been played" {
   tab.click("Build")
   tab.click("Replace it")
   expect tab.value("Name") == "Around the Corner"
+}
+
+test "Build asks about a draft whose kitchen was left before it appeared" {
+  set_time_limit(120s)
+  tab = open_builder()
+  tab.type("Name", "Mine")
+  _ = send_scouts(tab)
+  tab.click("Play")
+  expect tab.is_visible("The scouts are looking for a way through this home-made kitchen…")
+  tab.back()
+  tab.click("Close the builder")
+  wait_for_scouts(tab)
+  tab.click("Build")
+  expect tab.is_visible("Replace your draft?")
+  tab.click("Open my draft")
+  expect tab.value("Name") == "Mine"
+  scout_and_play(tab)
+  tab.click("Kitchens")
+  expect home_made(tab) == ["Mine"]
+  tab.click("Close")
+  tab.click("Build")
+  expect not tab.is_visible("Replace your draft?") and tab.value("Name") == "Mine"
 }
 
 test "two tabs share the draft, and neither can undo the other's edits" {
