@@ -17,6 +17,11 @@ with sound.Speaker = sound.WebAudio {}
 // Nothing forgets a home-made kitchen without asking first.
 claim before saved.forget(_) { dialog.confirm returned true }
 
+// Nothing counts a draft as played until that very kitchen has been put under Home-made.
+claim before builder.note_played(plan) {
+  any saved.note_visit(id) returned _ { id is :home_made(listed) and listed == plan }
+}
+
 type Overlay = kitchens | help
 
 view Page() {

@@ -13,6 +13,11 @@ pub fn rename_at(tab: BrowserTab, place: Int, name: Str) {
   tab.press("enter")
 }
 
+pub fn remove_at(tab: BrowserTab, place: Int) {
+  tab.click(css(".home-made li:nth-child({place}) [aria-label^=Remove]"))
+  tab.click("Remove it")
+}
+
 // Opens Kitchens too.
 pub fn rename_newest(tab: BrowserTab, name: Str) {
   tab.click("Kitchens")

@@ -1,8 +1,8 @@
-import test_tabs { BrowserTab, css, open_blank_tab, role, wait }
+import test_tabs { css, open_blank_tab, role, wait }
 import ../building/design { Design, Spot }
 import ../building/samples { bare_floor }
 import ../kitchens/shelf { Shelf }
-import ../lister { home_made, open_rename, rename_at }
+import ../lister { home_made, open_rename, remove_at, rename_at }
 import ../player { get_home, link_to, open_kitchen, play, played, wait_for_scouts, way_home }
 
 with test_tabs
@@ -37,11 +37,6 @@ test "the chooser opens at the round being played, and ends at the last kitchen"
   tab = open_kitchen("/?kitchen=57")
   tab.click("Kitchens")
   expect tab.is_visible("Kitchens 57 to 64") and tab.is_disabled("Later kitchens")
-}
-
-fn remove_at(tab: BrowserTab, place: Int) {
-  tab.click(css(".home-made li:nth-child({place}) [aria-label^=Remove]"))
-  tab.click("Remove it")
 }
 
 test "home-made kitchens are listed newest first, and Remove asks and then forgets just one" {
