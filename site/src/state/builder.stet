@@ -27,7 +27,7 @@ data Step { design: Design, chosen: Item }
 
 data Begun { stroke: Stroke, before: Step }
 
-live slot = storage.slot<Draft?>("draft", none, on.outside_change: forget_steps())
+live slot = storage.slot<Draft?>("draft", none, on.outside_change: follow_other_tab())
 pub live design: Design? = @slot.value?.design
 pub live faults: List<Fault> = @design.map(it => limits.faults_of(it)) else []
 
@@ -47,6 +47,10 @@ pub var typed: (Measure, Text)? = none
 
 var history = undo.History<Step>.new()
 var begun: Begun? = none
+
+// The design as this tab's last edit left it.
+var edited: Design? = none
+
 live is_midway = @begun is some(it) and some(it.before.design) != @design
 pub live can_undo = @history.can_undo() or @is_midway
 
@@ -54,7 +58,7 @@ pub fn has_unplayed_edits() -> Bool {
   @slot.read_again()
   draft = @slot.value else return false
 
-  // Its link may have been played in another tab.
+  // An edit can make the draft into a kitchen that was listed earlier.
   draft.design != draft.base and not saved.home_made_kitchens.any(it => it == draft.design)
 }
 
@@ -69,7 +73,13 @@ pub fn open_copy(puzzle: Puzzle) {
 pub fn open() { router.push(address.of_builder) }
 
 pub fn note_played(played: Design) {
-  @slot.change(it => if edit it is some(draft) and draft.design == played { draft.base = played })
+  @slot.read_again()
+  if @design == some(played) { @slot.set(Draft { design: played, base: played }) }
+}
+
+// Undo mustn't take back another tab's edits. One that only plays the draft makes none.
+fn follow_other_tab() {
+  if @design != @edited { forget_steps() }
 }
 
 fn forget_steps() {
@@ -205,6 +215,7 @@ fn current() -> Design? {
 }
 
 fn save(changed: Design) {
+  @edited = changed
   if @slot.value is some(draft) and draft.design != changed {
     @slot.set(Draft { ..draft, design: changed })
   }

@@ -5,6 +5,7 @@ import ../building/limits { Blueprint, Name, renamed }
 import ../kitchens/attempt { Attempt }
 import ../kitchens/puzzle { Id, scout }
 import ./address { Place }
+import ./builder
 import ./draft
 import ./playback
 import ./saved
@@ -61,6 +62,9 @@ task open_kitchen {
   record = saved.record_of(wanted)
   show(Attempt.resume(found, record.words, record.had_hint))
   saved.note_visit(wanted)
+
+  // If the list couldn't be saved, the draft is still the only lasting copy.
+  if wanted is :home_made(plan) and saved.is_shelf_saved { builder.note_played(plan) }
 }
 
 // The address can't go on naming a kitchen that's been removed, or a reload would bring it back.

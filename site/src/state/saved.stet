@@ -21,6 +21,7 @@ live home_made = storage.slot(
 )
 
 pub live home_made_kitchens: List<Blueprint> = @home_made.value.newest_first()
+pub live is_shelf_saved = not @home_made.has_failed
 
 pub fn record_of(id: Id) -> Record {
   match id {

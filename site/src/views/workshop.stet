@@ -100,11 +100,7 @@ view Trial(design: Design) {
     </div>
     if trial.news is :got_home(plan, _) {
       <div class="tools offers">
-        <a
-          class="button primary"
-          href={address.of(:home_made(plan))}
-          on.click={builder.note_played(plan)}
-        >
+        <a class="button primary" href={address.of(:home_made(plan))}>
           <Icon name={icons.play}/>"Play"
         </a>
         <CopyLink plan={plan}/>
