@@ -31,6 +31,11 @@ pub fn piece(look: Look, left: Int, top: Int, right: Int, bottom: Int) -> Piece 
 
 pub fn bare_floor_with(pieces: [Piece]) -> Design { Design { ..bare_floor(), pieces } }
 
+// Two sponges cross the way to the nest, and leave a gap between these heights.
+pub fn gapped_floor(top: Int, bottom: Int) -> Design {
+  bare_floor_with([piece(:sponge, 260, 14, 340, top), piece(:sponge, 260, bottom, 340, 586)])
+}
+
 // Nothing takes more room in a link: it has the most of everything, and no number is under 256.
 pub fn fullest() -> Design {
   looks = Look.all.filter(it => it != :skirting)

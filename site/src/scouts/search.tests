@@ -1,6 +1,6 @@
 import ../building/design { Design, Spot }
 import ../building/limits { Blueprint, kitchen_of }
-import ../building/samples as designs
+import ../building/samples as designs { gapped_floor, piece }
 import ../rules/cracker { Disc }
 import ../rules/samples { hallway }
 
@@ -22,4 +22,24 @@ test "they find a nest in a corner, though the cracker can't reach the middle of
   (x, y) = each((56, 56), (844, 56), (56, 544), (844, 544), (70, 70))
   cornered = Blueprint(Design { ..designs.bare_floor(), nest: Spot { x, y } })
   expect finish(Delivery(kitchen_of(cornered))) is not none
+}
+
+test "they get through a narrow gap that lies straight ahead, across or down" {
+  across = Design {
+    ..gapped_floor(266, 336),
+    start: Spot { x: 140, y: 301 },
+    nest: Spot { x: 460, y: 301 },
+  }
+
+  down = Design {
+    ..designs.bare_floor(),
+    pieces: [piece(:sponge, 14, 230, 263, 310), piece(:sponge, 335, 230, 886, 310)],
+    start: Spot { x: 299, y: 110 },
+    quarters: 1,
+    nest: Spot { x: 299, y: 430 },
+  }
+
+  kitchen = kitchen_of(Blueprint(each(gapped_floor(262, 338), across, down)))
+  expect Delivery.of(kitchen, ["book", "look", "hook", "zoo"]).is_home()
+  expect finish(Delivery(kitchen)) is not none
 }

@@ -1,7 +1,10 @@
-import test_tabs { BrowserTab, css, open_tab, role, wait }
+import test_tabs { BrowserTab, becomes_true, css, open_tab, role, wait }
+import ../building/samples { bare_floor }
 import ../lister { home_made }
 import ../maker { center, is_offered, news, open_builder, scout_and_play, send_scouts, sides }
-import ../player { copied_address, open_kitchen, play, played, wait_for_scouts, way_home }
+import ../player {
+  copied_address, link_to, open_kitchen, play, played, shows_cracker_at, wait_for_scouts, way_home,
+}
 
 with test_tabs
 
@@ -32,6 +35,51 @@ test "a renamed copy is scouted, played and sent, and leaves its original alone"
   wait_for_scouts(tab)
   tab.click("Kitchens")
   expect played(tab) == ["chess"] and tab.count(css(".chooser nav .earned")) == 0
+}
+
+// Bare Floor, with two sponges that leave a gap between these heights.
+fn build_gap(top: Int, bottom: Int) -> BrowserTab {
+  tab = open_builder(link_to(bare_floor()))
+  for (from, to) in [(14, top), (bottom, 586)] {
+    tab.click("Add sponge")
+    for (side, pixels) in [("Left", 260), ("Top", from), ("Right", 340), ("Bottom", to)] {
+      maker.set(tab, side, pixels)
+    }
+
+    expect sides(tab) == "260 {from} 340 {to}"
+  }
+
+  tab
+}
+
+test "a straight run through a narrow gap can be sent and played, and hints lead through it" {
+  set_time_limit(120s)
+  tab = build_gap(262, 338)
+  expect send_scouts(tab) == "The scouts got home in 4 words." and is_offered(tab)
+  tab.click("Copy link")
+  friend = open_tab(copied_address(tab), browser: "friend")
+  friend.set_frame_rate(10)
+  wait_for_scouts(friend)
+  play(friend, ["book", "look", "hook", "zoo"])
+  wait(4s)
+  expect friend.is_visible("Home in 4 words!") and shows_cracker_at(friend, 460.0, 300.0)
+  friend.click("Start over")
+  friend.click("Take them back")
+  play(friend, ["book"])
+  for _ in 0..3 {
+    friend.click("Hint")
+    expect becomes_true(1s, () => friend.value("Your word") != "")
+    friend.press("enter")
+  }
+
+  expect becomes_true(10s, () => friend.is_visible("Home in 4 words!"))
+}
+
+test "a gap that's narrower than the cracker is neither played nor sent" {
+  set_time_limit(120s)
+  tab = build_gap(267, 333)
+  expect send_scouts(tab) == "The scouts gave up. Try wider gaps, or handier letters."
+  expect not is_offered(tab)
 }
 
 test "an edit withdraws Play and Copy link, even if it's made while the scouts are out" {
