@@ -68,7 +68,7 @@ fn scout_numbered(number: Number) -> Puzzle? {
   for attempt in 0..most_crews {
     ants = crew.deal(edit rng, number > 2)
     kitchen = Kitchen { things: plan.things, start: plan.start, nest: plan.nest, crew: ants }
-    route = search.finish(Delivery(kitchen), most_words: brisk_words + attempt) else continue
+    route = search.finish_by_scent(Delivery(kitchen), brisk_words + attempt) else continue
     return Puzzle { id: :numbered(number), name: plan.name, route }
   }
 

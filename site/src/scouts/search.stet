@@ -4,13 +4,15 @@ import ../rules/ant { Ant }
 import ../rules/delivery { Delivery }
 import ../rules/geometry { Pose }
 import ../rules/kitchen { Kitchen }
-import ../rules/tug { tug }
+import ../rules/tug { step_length, tug }
 import ../words/words
 import ./scent { Cell, Scent, cell_of }
 
 // The scouts know only short words and follow only a few trails, so a good player can beat them.
 const longest_word = 5
 const trails_followed = 5
+
+const longest_way = 30
 
 // A word, and the ants that it calls on. The first `shared` of those are the same as for the phrase
 // before it, so their tugs needn't be worked out again.
@@ -22,16 +24,42 @@ data Trail { words: List<Text>, pose: Pose }
 data Branch { trail: Size, phrase: Size, pose: Pose, distance: Int }
 
 // Returns the same delivery with more words, which end at the nest, or none if the scouts give up.
-pub fn finish(begun: Delivery, most_words: Size = 30) -> Delivery? {
+pub fn finish(begun: Delivery) -> Delivery? {
   claim if result is some(found) { found.is_home() and found.kitchen == begun.kitchen }
 
-  more = try find_words(begun.kitchen, begun.pose(), most_words)
-  found = Delivery.of(begun.kitchen, begun.words() + more)
+  finish_by_scent(begun, longest_way) else completed(begun, slide_home(begun.kitchen, begun.pose()))
+}
+
+// This search chooses the crews of the 64, and sets the number of words to beat in links that have
+// been sent. So its answers mustn't change, and any better one has to come after it in `finish`.
+pub fn finish_by_scent(begun: Delivery, most_words: Size) -> Delivery? {
+  claim if result is some(found) { found.is_home() and found.kitchen == begun.kitchen }
+
+  completed(begun, follow_scent(begun.kitchen, begun.pose(), Scent(begun.kitchen), most_words))
+}
+
+// Like `finish`, but for a hint. Where the scent doesn't reach, following it gets home only by luck
+// and by a crooked way, so there the scouts try sliding first.
+pub fn advise(begun: Delivery) -> Delivery? {
+  claim if result is some(found) { found.is_home() and found.kitchen == begun.kitchen }
+
+  (kitchen, from, guide) = (begun.kitchen, begun.pose(), Scent(begun.kitchen))
+  completed(
+    begun,
+    if guide.distance(from) == scent.lost {
+      slide_home(kitchen, from) else follow_scent(kitchen, from, guide, longest_way)
+    } else {
+      follow_scent(kitchen, from, guide, longest_way) else slide_home(kitchen, from)
+    },
+  )
+}
+
+fn completed(begun: Delivery, more: List<Text>?) -> Delivery? {
+  found = Delivery.of(begun.kitchen, begun.words() + try more)
   if found.is_home() { found } else { none }
 }
 
-fn find_words(kitchen: Kitchen, from: Pose, most_words: Size) -> List<Text>? {
-  guide = Scent(kitchen)
+fn follow_scent(kitchen: Kitchen, from: Pose, guide: Scent, most_words: Size) -> List<Text>? {
   phrases = phrases_for(kitchen)
   var trails: List<Trail> = [Trail { words: [], pose: from }]
   var visited = Set<Cell>()
@@ -55,6 +83,42 @@ fn find_words(kitchen: Kitchen, from: Pose, most_words: Size) -> List<Text>? {
   }
 
   none
+}
+
+// A narrow gap can lie between two lines of the scent's grid. So this goes without the scent, and
+// tries every place that the cracker can slide to without turning, nearest first.
+fn slide_home(kitchen: Kitchen, from: Pose) -> List<Text>? {
+  phrases = phrases_for(kitchen)
+  sliders = kitchen.crew.filter(ant => ant.spin() == 0 and phrases.any(it => it.ants == [ant]))
+  var waiting = Deque<(Pose, List<Ant>)>(), visited = Set<(Int, Int)>()
+  waiting.push_back((from, []))
+  while waiting.pop_front() is some((pose, ants)) {
+    if kitchen.is_home(pose) { return spelled(ants, phrases) }
+    if ants.size == longest_way * longest_word { break }
+    for ant in sliders {
+      next = tug(kitchen, ant, pose).end()
+
+      // A cracker that lies level or upright only ever stops a whole number of steps away.
+      place = (next.x / step_length, next.y / step_length)
+      if visited.has(place) { continue }
+      visited.add(place)
+      waiting.push_back((next, ants + [ant]))
+    }
+  }
+
+  none
+}
+
+// Words that call on just these ants, in order, or none if that takes too many.
+fn spelled(ants: [Ant], phrases: [Phrase]) -> List<Text>? {
+  var found = List<Text>(), done = 0
+  while done < ants.size {
+    phrase = try phrases.filter(it => ants[done..].starts_with(it.ants)).max_by(it => it.ants.size)
+    found.push(phrase.word)
+    done += phrase.ants.size
+  }
+
+  if found.size <= longest_way { found } else { none }
 }
 
 // Tries every phrase after every trail, and puts those that end nearest to home first.

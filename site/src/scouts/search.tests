@@ -94,7 +94,14 @@ test "they finish any straight run, from any point of it" (
   // Each of these words is one tug.
   run = Delivery.of(kitchen, List.filled(20, if is_backward { "it" } else { "so" }))
   expect run.is_home()
-  for count in [0, rng.below(run.hauls.size)] {
-    expect finish(Delivery.of(kitchen, run.words()[..count])) is not none
+  partway = Delivery.of(kitchen, run.words()[..rng.below(run.hauls.size)])
+  expect finish(Delivery(kitchen)) is not none and finish(partway) is not none
+
+  // After a reload they've forgotten their last advice, and still mustn't lead in a circle.
+  var hinted = copy partway
+  while not hinted.is_home() {
+    advice = advise(hinted) else panic("the scouts gave up")
+    hinted.play(advice.words()[hinted.hauls.size])
+    expect hinted.hauls.size <= partway.hauls.size + 30
   }
 }

@@ -26,7 +26,7 @@ pub action ask() {
   if @advice is some(earlier) { word = next_word(earlier, asked) else word }
   if word is none {
     (typed, visit) = (draft.typed, game.visit)
-    way = await worker.run(() => search.finish(asked)) else search.finish(asked)
+    way = await worker.run(() => search.advise(asked)) else search.advise(asked)
     @advice = way.map(route => Advice { route, from: asked.hauls.size })
 
     // The player may have gone on while the scouts were looking, even to a kitchen that differs
