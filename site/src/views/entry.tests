@@ -25,6 +25,21 @@ test "the sentence under the field says what the letters would do" {
   expect tab.count(css(".forecast .stopped")) == 2
 }
 
+test "saucepan and bringing are played, with a tug for each letter that an ant wears" {
+  set_time_limit(120s)
+  tab = open_kitchen()
+  play(tab, ["saucepan"])
+  expect tab.texts(css(".played .worn")) == ["S", "A", "C", "A", "N"]
+  tab.click("Undo")
+  play(tab, ["Bringing"])
+  wait(5s)
+  expect tab.texts(css(".played .worn")) == ["I", "N", "I", "N"]
+  expect tab.count(css(".played .stopped")) == 1 and shows_cracker_at(tab, 74.0, 170.0)
+  play(tab, ["stomachs", "stomaches", "bringed", "forgetted"])
+  expect played(tab) == ["bringing", "stomachs"]
+  expect tab.has_text(css("aside hgroup"), "The scouts got home in 6 words.")
+}
+
 test "a word that isn't listed moves nothing, and stays to be corrected" {
   tab = open_kitchen()
   play(tab, ["sss"])

@@ -21,3 +21,16 @@ test "the beginning of a word is told from a dead end" {
   expect can_begin("crac") and can_begin("cracker") and can_begin("z")
   expect not can_begin("crackerx") and not can_begin("zz")
 }
+
+test "it has these words from the kitchen, and these forms of irregular verbs" {
+  things = """
+    saucepan microwave dishwasher spoonful tablespoon colander grater anthill ceiling stomach seesaw
+    """
+
+  for word in things.words() { expect is_listed(word) and is_listed("{word}s") }
+  for word in "cutlery bringing becoming beating bending bleeding forgets freezes".words() {
+    expect is_listed(word)
+  }
+
+  for word in ["cutleries", "stomaches", "bringed", "forgetted"] { expect not is_listed(word) }
+}
