@@ -77,8 +77,11 @@ test "no wall, start or nest has moved" {
   expect fingerprint(layouts) == "5029f05ac39d"
 }
 
-// A saved game is cut off at a word that has left the list. If you've only added words, and the
-// other tests here pass, it's safe to write the new figures.
-test "no word has left the list" {
-  expect (words.all.size, fingerprint(words.all.join(" "))) == (18_746, "569357bf3c8b")
+// A saved game is cut off at a word that has left the list, and the scouts' answers depend on just
+// which words it first had. If you've only put more in added.txt, write the new figures for that.
+test "no word has left the list, and the scouts have learned none" {
+  first = words.all.filter(it => not words.added.has(it))
+  expect (first.size, fingerprint(first.join(" "))) == (18_746, "569357bf3c8b")
+  added = words.all.filter(it => words.added.has(it))
+  expect (added.size, fingerprint(added.join(" "))) == (158, "4b3d7710bee0")
 }

@@ -144,7 +144,8 @@ fn branches_of(trails: [Trail], phrases: [Phrase], kitchen: Kitchen, guide: Scen
 // Many words make the same tugs, so this keeps one word for each different row of them.
 fn phrases_for(kitchen: Kitchen) -> List<Phrase> {
   var word_for = Map<List<u8>, Text>()
-  for word in words.all.filter(it => it.size <= longest_word).sorted_by(it => (it.size - 4).abs()) {
+  known = words.all.filter(it => it.size <= longest_word and not words.added.has(it))
+  for word in known.sorted_by(it => (it.size - 4).abs()) {
     worn = word.bytes.filter(letter => kitchen.wearer(letter) is not none)
     if not worn.is_empty() and not word_for.has(worn) { word_for[worn] = word }
   }

@@ -7,6 +7,11 @@ const doubling_verbs: Str = embed "doubling_verbs.txt"
 const adjectives: Str = embed "adjectives.txt"
 const others: Str = embed "others.txt"
 
+// New words go here, with each form written out. The scouts don't use them, since one more word
+// could change a kitchen's crew, or lose them the way through a link that has been sent.
+const additions: Str = embed "added.txt"
+pub const added = Set.of(additions.words().list().map(it => Text(it)))
+
 // The build checks the order, which looking a word up relies on.
 type Alphabetical = List<Text> where every i in 1..it.size { it[i - 1] < it[i] }
 
@@ -31,6 +36,7 @@ fn every_form() -> List<Text> {
   }
 
   for word in others.words() { found.push(word) }
+  for word in added { found.push(word) }
 
   found.retain(word => word.size <= longest)
   found.sort()
