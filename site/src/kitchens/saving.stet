@@ -15,6 +15,7 @@ pub fn keep(edit progress: Progress, number: Number, seen: Attempt, now: Attempt
   claim result == (not (old progress).records.has(number) or holds(before, seen))
   claim if not result { identical(progress, old progress) }
   claim if result { follows(progress.record_of(number), before, now) }
+  claim if result { progress.last_played == number }
   claim every other: Int {
     other == number or progress.records.get(other) == (old progress).records.get(other)
   }
@@ -36,6 +37,7 @@ pub fn keep_home_made(edit shelf: Shelf, plan: Blueprint, seen: Attempt, now: At
   claim result == holds(before, seen)
   claim if not result { identical(shelf, old shelf) }
   claim if result { follows(shelf.record_of(plan), before, now) }
+  claim if result { shelf.last_played == some(plan) }
   claim every other: Blueprint {
     other == plan or shelf.records.get(other) == (old shelf).records.get(other)
   }

@@ -1,6 +1,10 @@
 // Which kitchen counts as the one last played.
-import test_tabs { css }
+import random
+import test_tabs { BrowserTab, becomes_true, css }
+import ../building/design { Design }
 import ../building/samples { bare_floor }
+import ../lister { home_made, rename_at }
+import ../maker { open_builder }
 import ../player { link_to, open_kitchen, play, played, visit, wait_for_scouts }
 
 with test_tabs
@@ -37,4 +41,88 @@ test "a refused word doesn't make a kitchen the one last played, but Undo does" 
   expect plain_address() == "/?kitchen=2"
   tab.click("Undo")
   expect plain_address() == "/?kitchen=5"
+}
+
+// A kitchen, as the model below knows it. "So" is a word in each of those that it opens.
+type Known = numbered(Int) | named(Text)
+
+fn address_of(kitchen: Known) -> Text {
+  match kitchen {
+    :numbered(number) => "/?kitchen={number}"
+    :named(name) => link_to(Design { ..bare_floor(), name })
+  }
+}
+
+// Opens Kitchens, and returns this one's place under Home-made.
+fn find_listed(tab: BrowserTab, name: Str) -> Int? {
+  tab.click("Kitchens")
+  home_made(tab).find_where(it => it.cut(' ').0 == name).map(it => it + 1)
+}
+
+type Step = open | choose_again | word | refused_word | undo | start_over | hint | rename
+
+test "the kitchen last played is the one most recently opened or moved in, in any tab" {
+  set_time_limit(300s)
+  var rng = random.new(each(1..=3))
+  kitchens: List<Known> = [:numbered(1), :numbered(2), :named("A"), :named("B"), :named("C")]
+
+  // Its link shows the answer, and looking at that changes nothing.
+  watcher = open_builder()
+  var shown: List<Known> = [:named("A"), :numbered(2), :named("B")]
+  tabs = shown.map(it => open_kitchen(address_of(it)))
+  for tab in tabs { play(tab, ["so", "so"]) }
+
+  // Each kitchen that has been opened or moved in, each time, with the latest last.
+  var history: List<Known> = [:numbered(1)] + shown
+  var steps = Step.all.flat_map(it => [it, it])
+  rng.shuffle(edit steps)
+  for count, step in steps {
+    // A step shows the most in a kitchen that isn't already the one last played.
+    var at = rng.below(tabs.size)
+    if shown[at] == history[history.size - 1] { at = (at + 1) % tabs.size }
+    tab = tabs[at]
+    match step {
+      :open => {
+        shown[at] = kitchens[rng.below(kitchens.size)]
+        visit(tab, address_of(shown[at]))
+      }
+      :choose_again => {
+        tab.click("Kitchens")
+        if tab.count(css(".chooser a[aria-current=true]")) == 0 {
+          tab.click("Close")
+          continue
+        }
+
+        tab.click(css(".chooser a[aria-current=true]"))
+      }
+      :word => play(tab, ["so"])
+      :refused_word => play(tab, ["zzz"])
+      :undo if tab.is_enabled("Undo") => tab.click("Undo")
+      :start_over if tab.is_enabled("Start over") and played(tab).size <= 3 =>
+        tab.click("Start over")
+      :undo | :start_over => continue
+      :hint => {
+        tab.type("Your word", "")
+        tab.click("Hint")
+        expect becomes_true(1s, () => tab.value("Your word") != "")
+      }
+      :rename => {
+        :named(name) = copy shown[at] else continue
+        if find_listed(tab, name) is some(place) {
+          rename_at(tab, place, "N{count}")
+          shown[at] = :named("N{count}")
+          history = history.map(it => if it == :named(name) { shown[at] } else { it })
+        }
+
+        tab.click("Close")
+      }
+    }
+
+    if step is not :refused_word | :rename { history.push(shown[at]) }
+    expect tab.address() == address_of(shown[at])
+    expect watcher.attribute("Close the builder", "href")
+      == address_of(history[history.size - 1])[1..]
+  }
+
+  expect plain_address() == address_of(history[history.size - 1])
 }
