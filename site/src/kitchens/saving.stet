@@ -25,6 +25,7 @@ pub fn keep(edit progress: Progress, number: Number, seen: Attempt, now: Attempt
   }
 
   note_move(edit progress.records.get_or_insert(number, Record {}), now)
+  progress.last_played = number
   true
 }
 
@@ -43,6 +44,7 @@ pub fn keep_home_made(edit shelf: Shelf, plan: Blueprint, seen: Attempt, now: At
   }
 
   if newer_than(shelf.record_of(plan), seen) is not none { return false }
+  shelf.note_visit(plan)
   note_move(edit shelf.records.get_or_insert(plan, Record {}), now)
   true
 }

@@ -67,6 +67,11 @@ task open_kitchen {
   if wanted is :home_made(plan) and saved.is_shelf_saved { builder.note_played(plan) }
 }
 
+// Choosing the kitchen that's already shown leaves the address alone, but counts as opening it.
+pub fn note_chosen(id: Id) {
+  if @current?.puzzle.id == some(id) { saved.note_visit(id) }
+}
+
 // The address can't go on naming a kitchen that's been removed, or a reload would bring it back.
 pub fn remove(plan: Blueprint) {
   saved.forget(plan)

@@ -126,3 +126,12 @@ test "the kitchen last played is the one most recently opened or moved in, in an
 
   expect plain_address() == address_of(history[history.size - 1])
 }
+
+test "a tab that slept, and shows another's moves in place of its own, hasn't played" {
+  tab = open_kitchen()
+  play(tab, ["so"])
+  elsewhere = `{"last_played":2,"records":[[1,{"words":["toss"]}]]}`
+  tab.store(:local, "progress", elsewhere, is_heard: false)
+  play(tab, ["it"])
+  expect played(tab) == ["toss"] and plain_address() == "/?kitchen=2"
+}

@@ -39,11 +39,16 @@ pub fn note_visit(id: Id) {
   match id {
     :numbered(number) => {
       @slot.change(it => it.last_played = number)
-      @home_made.read_again()
-      if @home_made.value.last_played is not none { @home_made.change(it => it.last_played = none) }
+      put_numbered_first()
     }
     :home_made(plan) => @home_made.change(it => it.note_visit(plan))
   }
+}
+
+// The numbered kitchen last played counts only while the shelf has no later one.
+fn put_numbered_first() {
+  @home_made.read_again()
+  if @home_made.value.last_played is not none { @home_made.change(it => it.last_played = none) }
 }
 
 pub fn forget(plan: Blueprint) { @home_made.change(it => it.remove(plan)) }
@@ -57,7 +62,11 @@ pub fn newer_than(seen: Attempt) -> Attempt? {
 
 pub fn keep(seen: Attempt, now: Attempt) -> Bool {
   match seen.puzzle.id {
-    :numbered(number) => @slot.change(it => saving.keep(edit it, number, seen, now))
+    :numbered(number) => {
+      is_kept = @slot.change(it => saving.keep(edit it, number, seen, now))
+      if is_kept { put_numbered_first() }
+      is_kept
+    }
     :home_made(plan) => @home_made.change(it => saving.keep_home_made(edit it, plan, seen, now))
   }
 }

@@ -167,7 +167,14 @@ fn remove(plan: Blueprint) {
 view Choice(id: Id, title: Str, things: List<Thing>, nest: Disc, on.choose) {
   live record = saved.record_of(id)
 
-  <a href={address.of(id)} aria-current={game.place == :kitchen(id)} on.click={on.choose()}>
+  <a
+    href={address.of(id)}
+    aria-current={game.place == :kitchen(id)}
+    on.click={
+      game.note_chosen(id)
+      on.choose()
+    }
+  >
     <canvas
       width="450"
       height="300"
