@@ -1,10 +1,11 @@
 // Which kitchen counts as the one last played.
 import random
-import test_tabs { BrowserTab, becomes_true, css }
+import test_tabs { BrowserTab, becomes_true, css, open_blank_tab }
 import ../building/design { Design }
+import ../building/link
 import ../building/samples { bare_floor }
-import ../lister { home_made, rename_at }
-import ../maker { open_builder }
+import ../lister { home_made, remove_at, rename_at }
+import ../maker { open_builder, scout_and_play }
 import ../player { link_to, open_kitchen, play, played, visit, wait_for_scouts }
 
 with test_tabs
@@ -41,6 +42,43 @@ test "a refused word doesn't make a kitchen the one last played, but Undo does" 
   expect plain_address() == "/?kitchen=2"
   tab.click("Undo")
   expect plain_address() == "/?kitchen=5"
+}
+
+test "a removed kitchen gives way to the one played before it, of either kind" {
+  set_time_limit(120s)
+  tab = open_kitchen("/?kitchen=3")
+  visit(tab, link_to(bare_floor()))
+  play(tab, ["book"])
+  tab.click("Build")
+  tab.type("Name", "Second")
+  scout_and_play(tab)
+  tab.reload()
+  wait_for_scouts(tab)
+  tab.click("Kitchens")
+  remove_at(tab, 1)
+  wait_for_scouts(tab)
+  expect tab.texts(css("aside h2")) == ["Bare Floor"] and played(tab) == ["book"]
+  expect plain_address() == link_to(bare_floor())
+  remove_at(tab, 1)
+  wait_for_scouts(tab)
+  expect tab.address() == "/?kitchen=3" and tab.has_text(css("aside hgroup"), "Kitchen 3.")
+}
+
+test "if what was saved doesn't tell which was played before, it's the numbered one, or the first" {
+  set_time_limit(120s)
+  (progress, address) =
+    each<(Text?, Text)>((`{"last_played":3,"records":[]}`, "/?kitchen=3"), (none, "/?kitchen=1"))
+
+  [a, b, c] = ["A", "B", "C"].map(name => link.code_of(Design { ..bare_floor(), name }))
+    else panic("there are three")
+  tab = open_blank_tab()
+  tab.store(:local, "progress", progress)
+  tab.store(:local, "home_made", "{a} \{}\n\n{b} \{}\n\n{c} \{}\n\nlast {c}\n")
+  visit(tab, "/")
+  expect tab.texts(css("aside h2")) == ["C"]
+  tab.click("Kitchens")
+  remove_at(tab, 1)
+  expect tab.address() == address and home_made(tab) == ["B", "A"]
 }
 
 // A kitchen, as the model below knows it. "So" is a word in each of those that it opens.
