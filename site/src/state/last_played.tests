@@ -165,6 +165,28 @@ test "the kitchen last played is the one most recently opened or moved in, in an
   expect plain_address() == address_of(history[history.size - 1])
 }
 
+test "whichever kitchen is removed, the one most recently played of the rest takes its place" {
+  set_time_limit(300s)
+  var rng = random.new(each(1..=3))
+  var history: List<Known> = [:numbered(2), :named("A"), :named("B"), :named("C"), :named("D")]
+  rng.shuffle(edit history)
+
+  // The order of first visits, which is the list's, isn't the order of the last ones.
+  history.append(rng.sample(history[..4].filter(it => it is :named(_)), 2))
+  tab = open_kitchen(address_of(history[0]))
+  for kitchen in history[1..] { visit(tab, address_of(kitchen)) }
+  for _ in 0..4 {
+    left = history.filter(it => it is :named(_))
+    gone = if rng.below(3) == 0 { left[rng.below(left.size)] } else { left[left.size - 1] }
+    :named(name) = gone else panic("it's home-made")
+    remove_at(tab, find_listed(tab, name) else panic("it's listed"))
+    history.retain(it => it != gone)
+    expect tab.address() == address_of(history[history.size - 1])
+    visit(tab, "/")
+    expect tab.address() == address_of(history[history.size - 1])
+  }
+}
+
 test "a tab that slept, and shows another's moves in place of its own, hasn't played" {
   tab = open_kitchen()
   play(tab, ["so"])
