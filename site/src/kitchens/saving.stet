@@ -38,7 +38,7 @@ pub fn keep_home_made(edit shelf: Shelf, plan: Blueprint, seen: Attempt, now: At
   claim result == holds(before, seen)
   claim if not result { identical(shelf, old shelf) }
   claim if result { follows(shelf.record_of(plan), before, now) }
-  claim if result { shelf.last_played == some(plan) }
+  claim if result { shelf.last_played() == some(plan) }
   claim every other: Blueprint {
     other == plan or shelf.records.get(other) == (old shelf).records.get(other)
   }

@@ -4,40 +4,49 @@ import ../building/limits { Blueprint, Name, renamed }
 import ../building/link
 import ./progress { Record, by_kitchen }
 
-// The records are in the order that their kitchens were first played. `last_played` is none if a
-// numbered kitchen has been played since.
-pub data Shelf { records: Map<Blueprint, Record> = Map(), last_played: Blueprint? = none }
+// The records are in the order that their kitchens were first played. `recent` has those that have
+// been played since any numbered kitchen was, with the latest last. No earlier one can come to be
+// the kitchen last played, since a numbered one is never removed.
+pub data Shelf { records: Map<Blueprint, Record> = Map(), recent: List<Blueprint> = [] }
 Shelf is Json
 
 // Why a kitchen can't be renamed: it's no longer on the shelf, or another one there differs from it
 // only by already having that name.
 pub type Refusal = gone | taken
 
-const last_played_mark = "last"
+const recent_mark = "last"
 
 pub fn Shelf.record_of(self, plan: Blueprint) -> Record { @records.get(plan) else Record {} }
 
 pub fn Shelf.newest_first(self) -> List<Blueprint> { @records.keys().reversed() }
 
+// This is none if a numbered kitchen has been played since any of these.
+pub fn Shelf.last_played(self) -> Blueprint? { @recent.last() }
+
 pub fn Shelf.note_visit(edit self, plan: Blueprint) {
-  claim @records.has(plan) and @last_played == some(plan)
+  claim @records.has(plan) and @last_played() == some(plan)
+  claim @recent == (old @recent).filter(it => it != plan) + [plan]
   claim every other: Blueprint { @record_of(other) == old @record_of(other) }
   claim every other: Blueprint {
     other == plan or @records.has(other) == old @records.has(other)
   }
 
   if not @records.has(plan) { @records[plan] = Record {} }
-  @last_played = plan
+  @recent.retain(it => it != plan)
+  @recent.push(plan)
 }
 
 pub fn Shelf.remove(edit self, plan: Blueprint) {
-  claim not @records.has(plan) and @last_played != some(plan)
+  claim not @records.has(plan) and @last_played() != some(plan)
+
+  // The one that was played before it is next.
+  claim @recent == (old @recent).filter(it => it != plan)
   claim every other: Blueprint {
     other == plan or @records.get(other) == old @records.get(other)
   }
 
   @records.retain((other, _) => other != plan)
-  if @last_played == some(plan) { @last_played = none }
+  @recent.retain(it => it != plan)
 }
 
 pub fn Shelf.rename(edit self, plan: Blueprint, name: Name) {
@@ -54,7 +63,12 @@ pub fn Shelf.rename(edit self, plan: Blueprint, name: Name) {
 
   claim if succeeds { @records.get(wanted) == before.get(plan) }
   claim if succeeds {
-    @last_played == if old @last_played == some(plan) { some(wanted) } else { old @last_played }
+    @last_played()
+      == if old @last_played() == some(plan) { some(wanted) } else { old @last_played() }
+  }
+
+  claim if succeeds {
+    @recent == (old @recent).map(it => if it == plan { wanted } else { it })
   }
 
   // Nobody loses a game by it, and no other kitchen's changes.
@@ -67,7 +81,7 @@ pub fn Shelf.rename(edit self, plan: Blueprint, name: Name) {
   if @records.has(now) { fail Refusal.taken }
 
   @records = with_key_replaced(@records, plan, now)
-  if @last_played == some(plan) { @last_played = now }
+  @recent = @recent.map(it => if it == plan { now } else { it })
 }
 
 // A Map can't change a key where it stands, so this builds another in the same order.
@@ -100,23 +114,23 @@ fn with_key_replaced<K: Key + Copy>(records: Map<K, Record>, from: K, to: K) -> 
 pub fn to_saved(shelf: Shelf) -> Text {
   var text = ""
   for plan, record in shelf.records { text.add("{link.code_of(plan)} {json.encode(record)}\n\n") }
-  if shelf.last_played is some(plan) { text.add("{last_played_mark} {link.code_of(plan)}\n") }
+  for plan in shelf.recent { text.add("{recent_mark} {link.code_of(plan)}\n\n") }
   text
 }
 
 // A kitchen whose game can't be read starts afresh, and one whose code can't be is left out.
 pub fn from_saved(text: Str) -> Shelf? {
-  var entries = List<(Blueprint, Record)>(), last_played: Blueprint? = none
+  var entries = List<(Blueprint, Record)>(), recent = List<Blueprint>()
   for line in text.lines() {
     (first, some(rest)) = line.cut(' ') else continue
-    if first == last_played_mark {
-      last_played = readable(rest)
+    if first == recent_mark {
+      if readable(rest) is some(plan) { recent.push(plan) }
     } else if readable(first) is some(plan) {
       entries.push((plan, json.try_decode<Record>(rest) else Record {}))
     }
   }
 
-  Shelf { records: by_kitchen(entries), last_played }
+  Shelf { records: by_kitchen(entries), recent }
 }
 
 fn readable(code: Str) -> Blueprint? {

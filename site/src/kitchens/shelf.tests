@@ -24,7 +24,7 @@ test "kitchens are listed once each, newest first, however they're visited or re
   for name in ["a", "b", "c", "d", "a"] { shelf.note_visit(named(name)) }
   shelf.remove(named("b"))
   expect shelf.newest_first().map(it => it.name) == ["d", "c", "a"]
-  expect shelf.last_played == named("a")
+  expect shelf.last_played() == named("a")
 }
 
 test "a renamed kitchen keeps its game and its place, and is the last played just if it was" {
@@ -37,9 +37,9 @@ test "a renamed kitchen keeps its game and its place, and is the last played jus
 
   var shelf = shelf_of(records)
   shelf.rename(named("Floor 1"), "Middle")
-  expect shelf.last_played == named("Floor 2")
+  expect shelf.last_played() == named("Floor 2")
   shelf.rename(named("Floor 2"), "Newest")
-  expect shelf.last_played == named("Newest")
+  expect shelf.last_played() == named("Newest")
   expect shelf.newest_first() == [named("Newest"), named("Middle"), named("Floor 0")]
   expect shelf.records.values() == records
 }
@@ -64,7 +64,7 @@ test "damage anywhere in one kitchen's line costs no other kitchen anything" {
       expect found.records.get(named(name)) == saved.records.get(named(name))
     }
 
-    expect found.records.size <= 3 and found.last_played == named("Floor 2")
+    expect found.records.size <= 3 and found.last_played() == named("Floor 2")
   }
 }
 
@@ -78,7 +78,15 @@ test "a shelf that's saved today stays readable" {
   game = `{"words":["book"],"had_hint":true,"stars":2,"fewest_words":5}`
   found = from_saved("{bare_floor_code} {game}\n\nlast {bare_floor_code}\n")
   expect found is some(it)
-    and it.last_played == named("Bare Floor")
+    and it.last_played() == named("Bare Floor")
     and it.record_of(named("Bare Floor"))
       == Record { words: ["book"], had_hint: true, stars: 2, fewest_words: 5 }
+}
+
+test "the order of play is saved as one line for each kitchen, and outlasts a rename" {
+  var shelf = Shelf {}
+  for name in ["a", "b", "c", "a"] { shelf.note_visit(named(name)) }
+  shelf.rename(named("c"), "d")
+  lines = to_saved(shelf).lines().filter(it => it.starts_with("last "))
+  expect lines.join(",") == ["b", "d", "a"].map(it => "last {link.code_of(named(it))}").join(",")
 }

@@ -187,6 +187,14 @@ test "whichever kitchen is removed, the one most recently played of the rest tak
   }
 }
 
+test "a tab that slept still knows which kitchen takes a removed one's place" {
+  tab = open_kitchen(link_to(bare_floor()))
+  tab.click("Kitchens")
+  tab.store(:local, "progress", `{"last_played":2,"records":[]}`, is_heard: false)
+  remove_at(tab, 1)
+  expect tab.address() == "/?kitchen=2"
+}
+
 test "a tab that slept, and shows another's moves in place of its own, hasn't played" {
   tab = open_kitchen()
   play(tab, ["so"])

@@ -31,7 +31,7 @@ pub fn record_of(id: Id) -> Record {
 }
 
 pub fn last_played() -> Id {
-  if @home_made.value.last_played is some(plan) { return :home_made(plan) }
+  if @home_made.value.last_played() is some(plan) { return :home_made(plan) }
   :numbered(@slot.value.last_played)
 }
 
@@ -48,10 +48,15 @@ pub fn note_visit(id: Id) {
 // The numbered kitchen last played counts only while the shelf has no later one.
 fn put_numbered_first() {
   @home_made.read_again()
-  if @home_made.value.last_played is not none { @home_made.change(it => it.last_played = none) }
+  if not @home_made.value.recent.is_empty() { @home_made.change(it => it.recent.clear()) }
 }
 
-pub fn forget(plan: Blueprint) { @home_made.change(it => it.remove(plan)) }
+pub fn forget(plan: Blueprint) {
+  @home_made.change(it => it.remove(plan))
+
+  // A numbered kitchen may take its place, and this tab may have slept while one was played.
+  @slot.read_again()
+}
 
 pub fn rename(plan: Blueprint, name: Name) { @home_made.change(it => it.rename(plan, name)) }
 
