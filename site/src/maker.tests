@@ -41,6 +41,13 @@ pub fn put(tab: BrowserTab, item: Str, x: Int, y: Int) {
   set(tab, "Center Y", y)
 }
 
+pub fn add_block(tab: BrowserTab, kind: Str, left: Int, top: Int, right: Int, bottom: Int) {
+  tab.click("Add {kind}")
+  for (side, pixels) in [("Left", left), ("Top", top), ("Right", right), ("Bottom", bottom)] {
+    set(tab, side, pixels)
+  }
+}
+
 pub fn center(tab: BrowserTab) -> Text { "{tab.value("Center X")} {tab.value("Center Y")}" }
 
 pub fn sides(tab: BrowserTab) -> Text {

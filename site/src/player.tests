@@ -1,12 +1,13 @@
 // What the page tests share. In kitchen 1 the cracker starts at (140, 250), facing right. S pulls
 // it ahead, I back, N to its left and C to its right. D and A pull left and right at its front
 // corners.
-import test_tabs { BrowserTab, TestColor, becomes_true, css, open_blank_tab, open_tab, wait }
+import json
+import test_tabs { BrowserTab, TestColor, becomes_true, css, open_blank_tab, open_tab }
 import ./building/design { Design }
 import ./building/link
 
-pub fn open_kitchen(address: Str = "/") -> BrowserTab {
-  tab = open_tab(address)
+pub fn open_kitchen(address: Str = "/", browser: Str = "tab") -> BrowserTab {
+  tab = open_tab(address, browser: browser)
   tab.set_frame_rate(10)
   wait_for_scouts(tab)
   tab
@@ -22,8 +23,28 @@ pub fn open_saved(progress: Str, address: Str = "/") -> BrowserTab {
   tab
 }
 
+// The saved progress of a player who has played just these words, in this kitchen.
+pub fn saved_game(number: Int, words: [Text]) -> Text {
+  json.fill(`{"records":[[?,{"words":?}]]}`, number, words)
+}
+
+// Changes what's saved, as another tab would. A tab that's asleep doesn't hear of it.
+pub fn replace_stored(tab: BrowserTab, key: Str, from: Str, to: Str, is_heard: Bool = true) {
+  tab.store(
+    :local,
+    key,
+    tab.stored(:local, key).map(it => it.replace(from, to)),
+    is_heard: is_heard,
+  )
+}
+
 pub fn visit(tab: BrowserTab, address: Str) {
   tab.visit(address)
+  wait_for_scouts(tab)
+}
+
+pub fn reload(tab: BrowserTab) {
+  tab.reload()
   wait_for_scouts(tab)
 }
 
@@ -45,6 +66,12 @@ pub fn play(tab: BrowserTab, words: [Text]) {
     tab.type("Your word", word)
     tab.press_in("Your word", "enter")
   }
+}
+
+// The field has to be empty, and is left with the scouts' word in it.
+pub fn take_hint(tab: BrowserTab) {
+  tab.click("Hint")
+  expect becomes_true(1s, () => tab.value("Your word") != "")
 }
 
 pub fn played(tab: BrowserTab) -> List<Text> {

@@ -1,7 +1,7 @@
 import ../kitchens/published { published }
 import ../kitchens/puzzle { last_number, plan_for }
 import ./design { Spot }
-import ./samples { bare_floor, bare_floor_with, first_crumb, piece, with_letter }
+import ./samples { bare_floor, bare_floor_named, bare_floor_with, first_crumb, piece, with_letter }
 
 test "a copy of any of the 64 kitchens keeps the limits, and is that very kitchen" {
   number = each(1..=last_number)
@@ -53,7 +53,7 @@ test "things are few enough, large enough and inside the skirting, but may overl
   }
 }
 
-fn with_name(name: Str) -> List<Fault> { faults_of(Design { ..bare_floor(), name }) }
+fn with_name(name: Str) -> List<Fault> { faults_of(bare_floor_named(name)) }
 
 test with_name {
   ""              => [:unnamed]

@@ -20,6 +20,8 @@ pub fn bare_floor() -> Design {
   with_letter(bare, 0, 'o')
 }
 
+pub fn bare_floor_named(name: Str) -> Design { Design { ..bare_floor(), name } }
+
 pub fn with_letter(take changed: Design, index: Size, letter: Letter) -> Design {
   changed.crew[index].letter = letter
   changed

@@ -1,7 +1,6 @@
-import ../building/design { Design }
-import ../building/samples { bare_floor, bare_floor_code }
+import ../building/samples { bare_floor_code, bare_floor_named }
 
-fn named(name: Str) -> Blueprint { Blueprint(Design { ..bare_floor(), name }) }
+fn named(name: Str) -> Blueprint { Blueprint(bare_floor_named(name)) }
 
 fn shelf_of(records: [Record]) -> Shelf {
   var shelf = Shelf {}

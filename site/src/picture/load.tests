@@ -1,6 +1,6 @@
-import test_tabs { TestColor, css, open_blank_tab, wait }
+import test_tabs { TestColor, css, wait }
 import ../kitchens/published { published }
-import ../player { Canvas, hex, open_kitchen, play, played, wait_for_scouts }
+import ../player { Canvas, hex, open_kitchen, open_saved, play, played, saved_game }
 import ../rules/delivery { Delivery }
 
 with test_tabs
@@ -23,11 +23,7 @@ test "a saved game opens with its own crew, and the cracker is painted just wher
   set_time_limit(120s)
   number = each(1..=16)
   saved = published(number)
-  listed = saved.way_home.map(it => "\"{it}\"").join(",")
-  tab = open_blank_tab()
-  tab.store(:local, "progress", `{"records":[[` + "{number}" + `,{"words":[` + listed + "]}]]}")
-  tab.visit("/?kitchen={number}")
-  wait_for_scouts(tab)
+  tab = open_saved(saved_game(number, saved.way_home), "/?kitchen={number}")
   expect played(tab) == saved.way_home and tab.is_visible("That's just as few as the scouts.")
 
   // An ant's leg may cover any one point, so each side is read at several.

@@ -1,7 +1,8 @@
 import test_tabs { css, role, wait }
-import ../building/design { Design }
-import ../building/samples { bare_floor }
-import ../player { link_to, open_kitchen, play, played, shows_cracker_at, wait_for_scouts }
+import ../building/samples { bare_floor, bare_floor_named }
+import ../player {
+  link_to, open_kitchen, play, played, reload, replace_stored, shows_cracker_at, visit,
+}
 
 with test_tabs
 
@@ -14,31 +15,26 @@ test "a link opens its kitchen, which then plays as any other" {
   play(tab, ["book", "look", "hook"])
   wait(3s)
   expect shows_cracker_at(tab, 380.0, 300.0)
-  tab.reload()
-  wait_for_scouts(tab)
+  reload(tab)
   play(tab, ["zoo"])
   wait(1s)
   expect shows_cracker_at(tab, 460.0, 300.0) and tab.is_visible(role(:img, "3 of 3 stars"))
-  tab.visit("/")
-  wait_for_scouts(tab)
+  visit(tab, "/")
   expect tab.is_visible("Home in 4 words!") and tab.address() == link_to(bare_floor())
 }
 
 test "the kitchen last played can be of either kind, and each keeps its own game" {
-  renamed = Design { ..bare_floor(), name: "Bare floor" }
+  renamed = bare_floor_named("Bare floor")
   tab = open_kitchen(link_to(bare_floor()))
   play(tab, ["book"])
   for (address, word) in [(link_to(renamed), "zoo"), ("/?kitchen=2", "us")] {
-    tab.visit(address)
-    wait_for_scouts(tab)
+    visit(tab, address)
     play(tab, [word])
-    tab.visit("/?kitchen=65")
-    wait_for_scouts(tab)
+    visit(tab, "/?kitchen=65")
     expect tab.address() == address and played(tab) == [word]
   }
 
-  tab.visit(link_to(bare_floor()))
-  wait_for_scouts(tab)
+  visit(tab, link_to(bare_floor()))
   expect played(tab) == ["book"]
 }
 
@@ -56,8 +52,7 @@ test "two tabs share a home-made kitchen's game, hints and all" {
 test "a tab that slept through another's words in a home-made kitchen shows them" {
   tab = open_kitchen(link_to(bare_floor()))
   play(tab, ["book"])
-  elsewhere = tab.stored(:local, "home_made").map(it => it.replace("book", "zoo"))
-  tab.store(:local, "home_made", elsewhere, is_heard: false)
+  replace_stored(tab, "home_made", "book", "zoo", is_heard: false)
   play(tab, ["look"])
   expect played(tab) == ["zoo"]
 }
@@ -65,15 +60,13 @@ test "a tab that slept through another's words in a home-made kitchen shows them
 test "damage to the home-made kitchens costs the 64 nothing, nor the other way round" {
   tab = open_kitchen()
   play(tab, ["chess"])
-  tab.visit(link_to(bare_floor()))
-  wait_for_scouts(tab)
+  visit(tab, link_to(bare_floor()))
   play(tab, ["book"])
   (key, address, word) = each<(Text, Text, Text)>(
     ("home_made", "/", "chess"),
     ("progress", link_to(bare_floor()), "book"),
   )
   tab.store(:local, key, "\"")
-  tab.visit(address)
-  wait_for_scouts(tab)
+  visit(tab, address)
   expect played(tab) == [word]
 }

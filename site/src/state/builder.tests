@@ -1,7 +1,7 @@
 import test_tabs { css, wait }
 import ../lister { home_made, remove_at, rename_at }
-import ../maker { open_builder, scout_and_play, send_scouts }
-import ../player { copied_address, open_kitchen, wait_for_scouts }
+import ../maker { open_builder, send_scouts }
+import ../player { copied_address, open_kitchen }
 
 with test_tabs
 

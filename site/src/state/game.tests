@@ -1,11 +1,11 @@
 import random
-import test_tabs { BrowserTab, becomes_true, css, open_tab, role, wait }
-import ../building/design { Design }
+import test_tabs { BrowserTab, css, open_tab, role, wait }
 import ../building/link
-import ../building/samples { bare_floor }
+import ../building/samples { bare_floor, bare_floor_named }
 import ../lister { home_made, open_rename, rename_newest }
 import ../player {
-  copied_address, get_home, link_to, open_kitchen, played, shows_cracker_at, wait_for_scouts,
+  copied_address, get_home, link_to, open_kitchen, played, replace_stored, shows_cracker_at,
+  take_hint, wait_for_scouts,
 }
 
 with test_tabs
@@ -71,10 +71,7 @@ test "each step of a tab's history keeps its kitchen, whatever another tab does"
         at += 1
       }
       :back | :forward => continue
-      :open_in_other_tab => {
-        other.visit("/?kitchen={elsewhere}")
-        wait_for_scouts(other)
-      }
+      :open_in_other_tab => { player.visit(other, "/?kitchen={elsewhere}") }
     }
 
     if step is :open_named | :open_unnamed | :choose {
@@ -103,12 +100,10 @@ test "the address names its kitchen before the scouts are back, and keeps its ot
   expect tab.count(css("canvas")) == 0 and tab.address() == "/?kitchen=1&from=mail"
 }
 
-fn link_named(name: Str) -> Text { link_to(Design { ..bare_floor(), name }) }
-
 // The page shows Bare Floor under this name, with these words played, and its address names it.
 fn is_in(tab: BrowserTab, name: Str, words: [Text]) -> Bool {
   tab.texts(css("aside h2")) == [name]
-    and tab.address() == link_named(name)
+    and tab.address() == link_to(bare_floor_named(name))
     and played(tab) == words
 }
 
@@ -140,8 +135,7 @@ test "a rename doesn't forgive a hint, and Copy link gives the new name" {
   set_time_limit(120s)
   tab = open_kitchen(link_to(bare_floor()))
   player.play(tab, ["book"])
-  tab.click("Hint")
-  expect becomes_true(1s, () => tab.value("Your word") != "")
+  take_hint(tab)
   hint = tab.value("Your word")
   rename_newest(tab, "Runway")
   tab.click("Close")
@@ -151,8 +145,7 @@ test "a rename doesn't forgive a hint, and Copy link gives the new name" {
   wait(3s)
   expect tab.is_visible("Home in 4 words!") and tab.is_visible(role(:img, "1 of 3 stars"))
   tab.click("Copy link")
-  friend = open_tab(copied_address(tab), browser: "friend")
-  wait_for_scouts(friend)
+  friend = open_kitchen(copied_address(tab), browser: "friend")
   expect is_in(friend, "Runway", [])
   expect friend.is_visible("Home-made. The scouts got home in 4 words.")
 }
@@ -195,7 +188,7 @@ test "a rename leaves the zoom and the replay where they were, and offers no old
   expect tab.bounding_box(css("#action")) == zoomed
   expect not tab.is_visible("Link copied. Send it to a friend!")
   tab.click("Copy link")
-  expect copied_address(tab) == link_named("Runway")
+  expect copied_address(tab) == link_to(bare_floor_named("Runway"))
 }
 
 test "another tab that shows the old name starts afresh, and has the game if the name comes back" {
@@ -218,8 +211,7 @@ test "words that another tab plays while the field is open go to the new name" {
   tab.click("Kitchens")
   open_rename(tab, 1)
   tab.type("New name", "Runway")
-  elsewhere = tab.stored(:local, "home_made").map(it => it.replace("book", "zoo"))
-  tab.store(:local, "home_made", elsewhere, is_heard: each(true, false))
+  replace_stored(tab, "home_made", "book", "zoo", is_heard: each(true, false))
   tab.click("Save")
   expect is_in(tab, "Runway", ["zoo"]) and home_made(tab) == ["Runway"]
 }
@@ -231,7 +223,7 @@ test "a kitchen that another tab has renamed meanwhile isn't brought back" {
   tab.click("Kitchens")
   open_rename(tab, 1)
   tab.type("New name", "Mine")
-  (from, to) = (link.code_of(bare_floor()), link.code_of(Design { ..bare_floor(), name: "Theirs" }))
+  (from, to) = (link.code_of(bare_floor()), link.code_of(bare_floor_named("Theirs")))
   elsewhere = tab.stored(:local, "home_made").map(it => it.replace(from, to))
   is_heard = each(true, false)
   tab.store(:local, "home_made", elsewhere, is_heard: is_heard)

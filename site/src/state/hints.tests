@@ -1,18 +1,12 @@
 import random
-import test_tabs { BrowserTab, becomes_true, css, role, wait }
-import ../building/design { Design }
-import ../building/samples { bare_floor }
+import test_tabs { becomes_true, css, role, wait }
+import ../building/samples { bare_floor, bare_floor_named }
 import ../kitchens/published { published }
 import ../lister { rename_newest }
-import ../player { link_to, open_kitchen, play, played, wait_for_scouts }
+import ../player { link_to, open_kitchen, play, played, take_hint, visit }
 import ../words/words
 
 with test_tabs
-
-fn take_hint(tab: BrowserTab) {
-  tab.click("Hint")
-  expect becomes_true(1s, () => tab.value("Your word") != "")
-}
 
 test "a hint puts the scouts' word in the field, and leaves the player to play it" {
   tab = open_kitchen()
@@ -110,10 +104,9 @@ test "a hint is what the scouts would play from here, whatever has been taken ba
 
 test "a hint that's asked for in one kitchen costs no stars in its twin" {
   set_time_limit(120s)
-  tab = open_kitchen(link_to(Design { ..bare_floor(), name: "Twin" }))
+  tab = open_kitchen(link_to(bare_floor_named("Twin")))
   play(tab, ["so", "so"])
-  tab.visit(link_to(bare_floor()))
-  wait_for_scouts(tab)
+  visit(tab, link_to(bare_floor()))
   play(tab, ["so", "so"])
   tab.click("Kitchens")
   tab.click(css(".home-made strong", text: "Twin"))

@@ -1,12 +1,11 @@
 // Which kitchen counts as the one last played.
 import random
-import test_tabs { BrowserTab, becomes_true, css, open_blank_tab }
-import ../building/design { Design }
+import test_tabs { BrowserTab, css, open_blank_tab }
 import ../building/link
-import ../building/samples { bare_floor }
+import ../building/samples { bare_floor, bare_floor_named }
 import ../lister { home_made, remove_at, rename_at }
 import ../maker { open_builder, scout_and_play }
-import ../player { link_to, open_kitchen, play, played, visit, wait_for_scouts }
+import ../player { link_to, open_kitchen, play, played, reload, take_hint, visit, wait_for_scouts }
 
 with test_tabs
 
@@ -52,8 +51,7 @@ test "a removed kitchen gives way to the one played before it, of either kind" {
   tab.click("Build")
   tab.type("Name", "Second")
   scout_and_play(tab)
-  tab.reload()
-  wait_for_scouts(tab)
+  reload(tab)
   tab.click("Kitchens")
   remove_at(tab, 1)
   wait_for_scouts(tab)
@@ -69,8 +67,8 @@ test "if what was saved doesn't tell which was played before, it's the numbered 
   (progress, address) =
     each<(Text?, Text)>((`{"last_played":3,"records":[]}`, "/?kitchen=3"), (none, "/?kitchen=1"))
 
-  [a, b, c] = ["A", "B", "C"].map(name => link.code_of(Design { ..bare_floor(), name }))
-    else panic("there are three")
+  [a, b, c] =
+    ["A", "B", "C"].map(name => link.code_of(bare_floor_named(name))) else panic("there are three")
   tab = open_blank_tab()
   tab.store(:local, "progress", progress)
   tab.store(:local, "home_made", "{a} \{}\n\n{b} \{}\n\n{c} \{}\n\nlast {c}\n")
@@ -87,7 +85,7 @@ type Known = numbered(Int) | named(Text)
 fn address_of(kitchen: Known) -> Text {
   match kitchen {
     :numbered(number) => "/?kitchen={number}"
-    :named(name) => link_to(Design { ..bare_floor(), name })
+    :named(name) => link_to(bare_floor_named(name))
   }
 }
 
@@ -141,8 +139,7 @@ test "the kitchen last played is the one most recently opened or moved in, in an
       :undo | :start_over => continue
       :hint => {
         tab.type("Your word", "")
-        tab.click("Hint")
-        expect becomes_true(1s, () => tab.value("Your word") != "")
+        take_hint(tab)
       }
       :rename => {
         :named(name) = copy shown[at] else continue

@@ -2,8 +2,8 @@ import json
 import test_tabs { css, role, wait }
 import ../kitchens/puzzle { Number }
 import ../player {
-  color_at, get_home, open_kitchen, open_saved, play, played, shows_cracker_at, wait_for_scouts,
-  way_home,
+  color_at, get_home, open_kitchen, open_saved, play, played, reload, shows_cracker_at, visit,
+  wait_for_scouts, way_home,
 }
 
 with test_tabs
@@ -12,30 +12,25 @@ test "a reload carries on from the same place" {
   tab = open_kitchen()
   play(tab, ["toss", "so", "so"])
   tab.click("Undo")
-  tab.reload()
-  wait_for_scouts(tab)
+  reload(tab)
   expect played(tab) == ["toss", "so"] and shows_cracker_at(tab, 260.0, 250.0)
 }
 
 test "each kitchen keeps its own words, and the page opens at the last one" {
   tab = open_kitchen()
   play(tab, ["toss"])
-  tab.visit("/?kitchen=2")
-  wait_for_scouts(tab)
+  visit(tab, "/?kitchen=2")
   play(tab, ["us"])
-  tab.visit("/")
-  wait_for_scouts(tab)
+  visit(tab, "/")
   expect tab.is_visible("Around the Corner") and played(tab) == ["us"]
-  tab.visit("/?kitchen=1")
-  wait_for_scouts(tab)
+  visit(tab, "/?kitchen=1")
   expect played(tab) == ["toss"]
 }
 
 test "a finished kitchen opens at its result" {
   tab = open_kitchen()
   get_home(tab)
-  tab.reload()
-  wait_for_scouts(tab)
+  reload(tab)
   expect tab.is_visible("Home in 5 words!") and tab.is_visible(role(:img, "3 of 3 stars"))
 }
 
@@ -43,17 +38,14 @@ test "a hint costs two stars, even after a reload, until the player starts over"
   set_time_limit(120s)
   tab = open_kitchen()
   tab.click("Hint")
-  tab.reload()
-  wait_for_scouts(tab)
+  reload(tab)
   play(tab, way_home)
-  tab.reload()
-  wait_for_scouts(tab)
+  reload(tab)
   expect tab.is_visible(role(:img, "1 of 3 stars"))
   tab.click("Start over")
   tab.click("Take them back")
   play(tab, ["is", "is"] + way_home)
-  tab.reload()
-  wait_for_scouts(tab)
+  reload(tab)
   expect tab.is_visible(role(:img, "2 of 3 stars")) and tab.is_visible("The scouts took 1 fewer.")
 }
 
@@ -101,8 +93,7 @@ test "a tab that was left open doesn't wipe the words that another has played in
   busy = open_kitchen()
   play(busy, ["so", "it", "so", "it", "toss"])
   left_open.click("Hint")
-  busy.reload()
-  wait_for_scouts(busy)
+  reload(busy)
   expect played(busy) == ["so", "it", "so", "it", "toss"]
 }
 
@@ -131,8 +122,7 @@ test "a tab that slept through another's words shows them, in place of its next 
   wait(1s)
   expect played(tab) == ["toss", "us"]
   play(tab, ["so"])
-  tab.reload()
-  wait_for_scouts(tab)
+  reload(tab)
   expect played(tab) == ["toss", "us", "so"]
 }
 
@@ -150,8 +140,7 @@ test "the game goes on if the browser's storage is emptied, or full" {
   expect tab.is_visible("Your changes couldn't be saved on this device.")
   tab.set_storage_full(false)
   play(tab, ["is"])
-  tab.reload()
-  wait_for_scouts(tab)
+  reload(tab)
   expect played(tab) == ["so", "it", "toss", "us", "is"]
 }
 
@@ -175,11 +164,9 @@ test "only the kitchen whose record is damaged starts afresh" {
   tab = open_saved(damaged_progress(2))
   expect tab.is_visible("Around the Corner") and played(tab) == ["us"]
   play(tab, ["so"])
-  tab.reload()
-  wait_for_scouts(tab)
+  reload(tab)
   expect played(tab) == ["us", "so"]
-  tab.visit("/?kitchen=1")
-  wait_for_scouts(tab)
+  visit(tab, "/?kitchen=1")
   expect tab.is_visible("Home in 5 words!") and tab.is_visible(role(:img, "3 of 3 stars"))
   tab.click("Kitchens")
   expect tab.texts(css(".chooser small")) == ["5 words"]
@@ -195,8 +182,7 @@ test "only the kitchen whose record is damaged starts afresh" {
 test "if the kitchen last played can't be read, it's the first, and the records stay" {
   tab = open_saved(damaged_progress(99))
   expect tab.is_visible("Home in 5 words!") and tab.is_visible(role(:img, "3 of 3 stars"))
-  tab.visit("/?kitchen=2")
-  wait_for_scouts(tab)
+  visit(tab, "/?kitchen=2")
   expect played(tab) == ["us"]
 }
 
@@ -204,8 +190,7 @@ test "saved text that can't be read at all gives a new game" {
   tab = open_saved(damaged_progress(2)[..60])
   expect tab.is_visible("The First Crumb") and played(tab) == []
   play(tab, ["so"])
-  tab.reload()
-  wait_for_scouts(tab)
+  reload(tab)
   expect played(tab) == ["so"]
 }
 

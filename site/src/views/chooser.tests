@@ -1,9 +1,11 @@
 import test_tabs { css, open_blank_tab, role, wait }
 import ../building/design { Design, Spot }
-import ../building/samples { bare_floor }
+import ../building/samples { bare_floor, bare_floor_named }
 import ../kitchens/shelf { Shelf }
 import ../lister { home_made, open_rename, remove_at, rename_at }
-import ../player { get_home, link_to, open_kitchen, play, played, wait_for_scouts, way_home }
+import ../player {
+  get_home, link_to, open_kitchen, play, played, reload, visit, wait_for_scouts, way_home,
+}
 
 with test_tabs
 
@@ -44,11 +46,9 @@ test "home-made kitchens are listed newest first, and Remove asks and then forge
   moved = Design { ..bare_floor(), nest: Spot { x: 461, y: 300 } }
   tab = open_kitchen(link_to(bare_floor()))
   play(tab, ["book"])
-  tab.visit(link_to(moved))
-  wait_for_scouts(tab)
+  visit(tab, link_to(moved))
   play(tab, ["book", "look", "hook", "zoo"])
-  tab.visit(link_to(bare_floor()))
-  wait_for_scouts(tab)
+  visit(tab, link_to(bare_floor()))
   tab.click("Kitchens")
   expect home_made(tab) == ["Bare Floor 4 words", "Bare Floor"]
   expect tab.count(css(".home-made li:first-child .earned")) == 3
@@ -58,8 +58,7 @@ test "home-made kitchens are listed newest first, and Remove asks and then forge
   expect home_made(tab).size == 2
   remove_at(tab, 1)
   expect home_made(tab) == ["Bare Floor"] and played(tab) == ["book"]
-  tab.visit(link_to(moved))
-  wait_for_scouts(tab)
+  visit(tab, link_to(moved))
   tab.click("Kitchens")
   expect played(tab) == [] and home_made(tab) == ["Bare Floor", "Bare Floor"]
   tab.click(css(".home-made li:last-child a"))
@@ -70,14 +69,12 @@ test "home-made kitchens are listed newest first, and Remove asks and then forge
 test "a kitchen that's removed while it's shown gives way, and no tab brings its words back" {
   set_time_limit(120s)
   tab = open_kitchen("/?kitchen=2")
-  tab.visit(link_to(bare_floor()))
-  wait_for_scouts(tab)
+  visit(tab, link_to(bare_floor()))
   play(tab, ["book"])
   other = open_kitchen(link_to(bare_floor()))
   tab.click("Kitchens")
   remove_at(tab, 1)
-  tab.reload()
-  wait_for_scouts(tab)
+  reload(tab)
   tab.click("Kitchens")
   expect tab.address() == "/?kitchen=2" and home_made(tab) == []
   expect played(other) == []
@@ -87,9 +84,7 @@ test "a kitchen that's removed while it's shown gives way, and no tab brings its
 
 test "many home-made kitchens are shown eight at a time" {
   var many = Shelf {}
-  for i in 1..=9 {
-    many.note_visit(Blueprint(Design { ..bare_floor(), name: "{i}" }))
-  }
+  for i in 1..=9 { many.note_visit(Blueprint(bare_floor_named("{i}"))) }
 
   tab = open_blank_tab()
   tab.store(:local, "home_made", shelf.to_saved(many))

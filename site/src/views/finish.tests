@@ -1,10 +1,9 @@
-import json
 import test_tabs { BrowserTab, becomes_true, css, wait }
 import ../kitchens/published { published }
 import ../kitchens/puzzle { Number }
 import ../player {
-  color_at, get_home, open_kitchen, open_saved, play, played, shows_cracker_at, wait_for_scouts,
-  way_home,
+  color_at, get_home, open_kitchen, open_saved, play, played, saved_game, shows_cracker_at,
+  wait_for_scouts, way_home,
 }
 
 with test_tabs
@@ -114,10 +113,6 @@ type Arrival =
   | by_chooser
   | from_another_tab
   | on_waking
-
-fn saved_game(number: Int, words: [Text]) -> Text {
-  json.fill(`{"records":[[?,{"words":?}]]}`, number, words)
-}
 
 fn show_result(number: Number, how: Arrival) -> BrowserTab {
   words = published(number).way_home

@@ -1,7 +1,7 @@
 import test_tabs { BrowserTab, css, open_tab, role, wait }
 import ../building/design { Design, Spot }
 import ../building/samples { bare_floor, bare_floor_with, piece }
-import ../player { link_to, open_kitchen, play, played, wait_for_scouts }
+import ../player { link_to, open_kitchen, play, played, visit, wait_for_scouts }
 
 with test_tabs
 
@@ -35,8 +35,7 @@ test "a link that can't be played says why, offers Kitchens, and saves nothing" 
   expect tab.address() == address and saved_text(tab) == before
   tab.click("Open Kitchens")
   expect tab.count(css(".chooser a")) == 8
-  tab.visit("/")
-  wait_for_scouts(tab)
+  visit(tab, "/")
   expect tab.address() == "/?kitchen=1" and played(tab) == ["chess"]
 }
 

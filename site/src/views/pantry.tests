@@ -1,11 +1,10 @@
 import test_tabs { BrowserTab, css, wait }
 import ../building/samples { bare_floor }
 import ../maker {
-  center, choose, is_offered, news, open_builder, put, scout_and_play, send_scouts, set, sides,
+  add_block, center, choose, is_offered, news, open_builder, put, scout_and_play, send_scouts,
+  sides,
 }
-import ../player {
-  copied_address, link_to, open_kitchen, play, played, shows_cracker_at, wait_for_scouts,
-}
+import ../player { copied_address, link_to, open_kitchen, play, played, shows_cracker_at, visit }
 
 with test_tabs
 
@@ -28,11 +27,7 @@ test "Bare Floor can be built from kitchen 1, and its link is just that kitchen"
 test "a thing that's added outlasts a reload, and stops the cracker" {
   set_time_limit(120s)
   tab = open_builder(link_to(bare_floor()))
-  tab.click("Add sugar cube")
-  for (side, pixels) in [("Left", 300), ("Top", 250), ("Right", 370), ("Bottom", 350)] {
-    set(tab, side, pixels)
-  }
-
+  add_block(tab, "sugar cube", 300, 250, 370, 350)
   tab.reload()
   choose(tab, "Sugar cube")
   expect sides(tab) == "300 250 370 350"
@@ -49,8 +44,7 @@ test "a copy that differs by one pixel has a game of its own" {
   put(tab, "Nest", 461, 300)
   scout_and_play(tab)
   expect played(tab) == []
-  tab.visit(link_to(bare_floor()))
-  wait_for_scouts(tab)
+  visit(tab, link_to(bare_floor()))
   expect played(tab) == ["book"]
 }
 

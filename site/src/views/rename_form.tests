@@ -1,7 +1,6 @@
 import test_tabs { BrowserTab, css, role }
-import ../building/design { Design }
-import ../building/samples { bare_floor }
-import ../lister { home_made, open_rename, rename_newest, rename_at }
+import ../building/samples { bare_floor, bare_floor_named }
+import ../lister { home_made, open_rename, rename_at, rename_newest }
 import ../maker { put, scout_and_play }
 import ../player { link_to, open_kitchen, play, played, visit, wait_for_scouts }
 
@@ -97,7 +96,7 @@ test "renaming a kitchen that isn't shown keeps its place and its words, and doe
 test "a name that would make a kitchen the same as another is refused, and both keep their games" {
   tab = open_kitchen(link_to(bare_floor()))
   play(tab, ["book", "look", "hook", "zoo"])
-  visit(tab, link_to(Design { ..bare_floor(), name: "Twin" }))
+  visit(tab, link_to(bare_floor_named("Twin")))
   play(tab, ["zoo"])
   before = tab.stored(:local, "home_made")
   rename_newest(tab, "Bare Floor")
@@ -110,7 +109,7 @@ test "a name that would make a kitchen the same as another is refused, and both 
 
 test "one field is open at a time, and Escape closes it wherever the focus is" {
   tab = open_kitchen(link_to(bare_floor()))
-  visit(tab, link_to(Design { ..bare_floor(), name: "Twin" }))
+  visit(tab, link_to(bare_floor_named("Twin")))
   tab.click("Kitchens")
   open_rename(tab, 1)
   tab.type("New name", "Dropped")
@@ -123,7 +122,7 @@ test "one field is open at a time, and Escape closes it wherever the focus is" {
 test "Rename is beside Remove, and its field, reason and buttons are in view, even on a phone" {
   set_time_limit(120s)
   tab = open_kitchen(link_to(bare_floor()))
-  visit(tab, link_to(Design { ..bare_floor(), name: "W".repeat(30) }))
+  visit(tab, link_to(bare_floor_named("W".repeat(30))))
   (width, height) = each((320, 568), (1280, 800))
   tab.resize(width, height)
   tab.click("Kitchens")
@@ -145,7 +144,7 @@ fn is_in_view(tab: BrowserTab, target: Str) -> Bool {
 
 test "Escape answers Remove's question, though another kitchen's field was open" {
   tab = open_kitchen(link_to(bare_floor()))
-  visit(tab, link_to(Design { ..bare_floor(), name: "Twin" }))
+  visit(tab, link_to(bare_floor_named("Twin")))
   tab.click("Kitchens")
   open_rename(tab, 1)
   tab.click("Remove Bare Floor")

@@ -1,9 +1,12 @@
-import test_tabs { BrowserTab, becomes_true, css, open_tab, role, wait }
+import test_tabs { BrowserTab, becomes_true, css, role, wait }
 import ../building/samples { bare_floor }
 import ../lister { home_made }
-import ../maker { center, is_offered, news, open_builder, scout_and_play, send_scouts, sides }
+import ../maker {
+  add_block, center, is_offered, news, open_builder, scout_and_play, send_scouts, sides,
+}
 import ../player {
-  copied_address, link_to, open_kitchen, play, played, shows_cracker_at, wait_for_scouts, way_home,
+  copied_address, link_to, open_kitchen, play, played, reload, replace_stored, shows_cracker_at,
+  take_hint, visit, wait_for_scouts, way_home,
 }
 
 with test_tabs
@@ -27,12 +30,10 @@ test "a renamed copy is scouted, played and sent, and leaves its original alone"
   tab.press("enter")
   expect copied_address(tab) == from_builder and tab.address() == from_builder
 
-  friend = open_tab(from_builder, browser: "friend")
-  wait_for_scouts(friend)
+  friend = open_kitchen(from_builder, browser: "friend")
   expect friend.texts(css("aside h2")) == [name] and played(friend) == []
 
-  tab.visit("/?kitchen=1")
-  wait_for_scouts(tab)
+  visit(tab, "/?kitchen=1")
   tab.click("Kitchens")
   expect played(tab) == ["chess"] and tab.count(css(".chooser nav .earned")) == 0
 }
@@ -41,11 +42,7 @@ test "a renamed copy is scouted, played and sent, and leaves its original alone"
 fn build_gap(top: Int, bottom: Int) -> BrowserTab {
   tab = open_builder(link_to(bare_floor()))
   for (from, to) in [(14, top), (bottom, 586)] {
-    tab.click("Add sponge")
-    for (side, pixels) in [("Left", 260), ("Top", from), ("Right", 340), ("Bottom", to)] {
-      maker.set(tab, side, pixels)
-    }
-
+    add_block(tab, "sponge", 260, from, 340, to)
     expect sides(tab) == "260 {from} 340 {to}"
   }
 
@@ -57,9 +54,7 @@ test "a straight run through a narrow gap can be sent and played, and hints lead
   tab = build_gap(262, 338)
   expect send_scouts(tab) == "The scouts got home in 4 words." and is_offered(tab)
   tab.click("Copy link")
-  friend = open_tab(copied_address(tab), browser: "friend")
-  friend.set_frame_rate(10)
-  wait_for_scouts(friend)
+  friend = open_kitchen(copied_address(tab), browser: "friend")
   play(friend, ["book", "look", "hook", "zoo"])
   wait(4s)
   expect friend.is_visible("Home in 4 words!") and shows_cracker_at(friend, 460.0, 300.0)
@@ -67,8 +62,7 @@ test "a straight run through a narrow gap can be sent and played, and hints lead
   friend.click("Take them back")
   play(friend, ["book"])
   for _ in 0..3 {
-    friend.click("Hint")
-    expect becomes_true(1s, () => friend.value("Your word") != "")
+    take_hint(friend)
     friend.press("enter")
   }
 
@@ -115,8 +109,7 @@ test "a reload keeps the builder and its draft, and Undo takes back a whole go a
 test "the builder's address gives the kitchen last played, if there's no draft that can be read" {
   tab = open_builder("/?kitchen=2")
   tab.store(:local, "draft", each<Text?>(none, `{"design":7}`), is_heard: false)
-  tab.reload()
-  wait_for_scouts(tab)
+  reload(tab)
   expect tab.address() == "/?kitchen=2"
 }
 
@@ -127,8 +120,7 @@ test "Build asks only before it replaces edits that haven't been played" {
   wait_for_scouts(tab)
   tab.click("Build")
   tab.type("Name", "Mine")
-  tab.visit("/?kitchen=2")
-  wait_for_scouts(tab)
+  visit(tab, "/?kitchen=2")
   tab.click("Build")
   expect tab.is_visible("Replace your draft?")
   tab.press("escape")
@@ -139,8 +131,7 @@ test "Build asks only before it replaces edits that haven't been played" {
   scout_and_play(tab)
   tab.click("Build")
   tab.type("Name", "Mine too")
-  tab.visit("/?kitchen=2")
-  wait_for_scouts(tab)
+  visit(tab, "/?kitchen=2")
   tab.click("Build")
   tab.click("Replace it")
   expect tab.value("Name") == "Around the Corner"
@@ -177,8 +168,7 @@ test "two tabs share the draft, and neither can undo the other's edits" {
   expect first.value("Name") == "Ours" and first.is_disabled("Undo") and not is_offered(first)
 
   // A tab that slept through an edit shows it, in place of its own.
-  elsewhere = second.stored(:local, "draft").map(it => it.replace("Ours", "Theirs"))
-  second.store(:local, "draft", elsewhere, is_heard: false)
+  replace_stored(second, "draft", "Ours", "Theirs", is_heard: false)
   second.click("Undo")
   expect second.value("Name") == "Theirs"
 }

@@ -1,6 +1,6 @@
 import test_tabs { BrowserTab, css, open_blank_tab }
 import ../maker { center, choose, is_offered, news, open_builder, send_scouts, set, sides }
-import ../player { color_at, hex, wait_for_scouts }
+import ../player { color_at, hex, visit }
 
 with test_tabs
 
@@ -79,8 +79,7 @@ test "on a phone, a finger can move the smallest thing, and resize it" {
   tab = open_blank_tab()
   tab.add_touch_screen()
   tab.resize(376, 700)
-  tab.visit("/")
-  wait_for_scouts(tab)
+  visit(tab, "/")
   tab.tap("Build")
   choose(tab, "Jam")
   set(tab, "Radius", 15)
