@@ -1,5 +1,5 @@
 // What the tests of the Home-made list share. A kitchen's place in it counts from 1.
-import test_tabs { BrowserTab, css }
+import test_tabs { BrowserTab, css, role }
 
 pub fn home_made(tab: BrowserTab) -> List<Text> { tab.texts(css(".home-made a")) }
 
@@ -11,6 +11,12 @@ pub fn rename_at(tab: BrowserTab, place: Int, name: Str) {
   open_rename(tab, place)
   tab.type("New name", name)
   tab.press("enter")
+}
+
+pub fn is_back_at_rename(tab: BrowserTab, name: Str) -> Bool {
+  tab.is_visible(role(:dialog, "Kitchens"))
+    and not tab.is_visible("New name")
+    and tab.is_focused("Rename {name}")
 }
 
 pub fn remove_at(tab: BrowserTab, place: Int) {

@@ -61,6 +61,12 @@ pub fn wait_for_scouts(tab: BrowserTab) {
   expect becomes_true(5s, () => tab.count(css("#action")) == 1)
 }
 
+// The page shows this kitchen, and its address names it.
+pub fn is_in_kitchen(tab: BrowserTab, wanted: Int) -> Bool {
+  wait_for_scouts(tab)
+  tab.has_text(css("aside hgroup"), "Kitchen {wanted}.") and tab.address() == "/?kitchen={wanted}"
+}
+
 pub fn play(tab: BrowserTab, words: [Text]) {
   for word in words {
     tab.type("Your word", word)

@@ -1,11 +1,13 @@
 // Which kitchen counts as the one last played.
 import random
-import test_tabs { BrowserTab, css, open_blank_tab }
+import test_tabs { BrowserTab, css, open_blank_tab, wait }
 import ../building/link
 import ../building/samples { bare_floor, bare_floor_named }
-import ../lister { home_made, remove_at, rename_at }
+import ../lister { home_made, remove_at, rename_at, rename_newest }
 import ../maker { open_builder, scout_and_play }
-import ../player { link_to, open_kitchen, play, played, reload, take_hint, visit, wait_for_scouts }
+import ../player {
+  is_in_kitchen, link_to, open_kitchen, play, played, reload, take_hint, visit, wait_for_scouts,
+}
 
 with test_tabs
 
@@ -15,6 +17,39 @@ fn plain_address() -> Text {
   found = tab.address()
   tab.close()
   found
+}
+
+test "each kitchen keeps its own words, and the page opens at the last one" {
+  tab = open_kitchen()
+  play(tab, ["toss"])
+  visit(tab, "/?kitchen=2")
+  play(tab, ["us"])
+  visit(tab, "/")
+  expect tab.is_visible("Around the Corner") and played(tab) == ["us"]
+  visit(tab, "/?kitchen=1")
+  expect played(tab) == ["toss"]
+}
+
+test "the kitchen last played can be of either kind, and each keeps its own game" {
+  renamed = bare_floor_named("Bare floor")
+  tab = open_kitchen(link_to(bare_floor()))
+  play(tab, ["book"])
+  for (address, word) in [(link_to(renamed), "zoo"), ("/?kitchen=2", "us")] {
+    visit(tab, address)
+    play(tab, [word])
+    visit(tab, "/?kitchen=65")
+    expect tab.address() == address and played(tab) == [word]
+  }
+
+  visit(tab, link_to(bare_floor()))
+  expect played(tab) == ["book"]
+}
+
+test "the builder's address gives the kitchen last played, if there's no draft that can be read" {
+  tab = open_builder("/?kitchen=2")
+  tab.store(:local, "draft", each<Text?>(none, `{"design":7}`), is_heard: false)
+  reload(tab)
+  expect tab.address() == "/?kitchen=2"
 }
 
 test "playing words makes a kitchen the one last played, though another was opened since" {
@@ -41,6 +76,15 @@ test "a refused word doesn't make a kitchen the one last played, but Undo does" 
   expect plain_address() == "/?kitchen=2"
   tab.click("Undo")
   expect plain_address() == "/?kitchen=5"
+}
+
+test "renaming the kitchen that's shown doesn't make it the one last played" {
+  tab = open_kitchen(link_to(bare_floor()))
+  _ = open_kitchen("/?kitchen=2")
+  rename_newest(tab, "Runway")
+  wait(1s)
+  tab.visit("/")
+  expect is_in_kitchen(tab, 2)
 }
 
 test "a removed kitchen gives way to the one played before it, of either kind" {

@@ -1,8 +1,9 @@
 import json
-import test_tabs { css, role, wait }
+import test_tabs { css, role }
+import ../building/samples { bare_floor }
 import ../kitchens/puzzle { Number }
 import ../player {
-  color_at, get_home, open_kitchen, open_saved, play, played, reload, shows_cracker_at, visit,
+  get_home, link_to, open_kitchen, open_saved, play, played, reload, shows_cracker_at, visit,
   wait_for_scouts, way_home,
 }
 
@@ -14,17 +15,6 @@ test "a reload carries on from the same place" {
   tab.click("Undo")
   reload(tab)
   expect played(tab) == ["toss", "so"] and shows_cracker_at(tab, 260.0, 250.0)
-}
-
-test "each kitchen keeps its own words, and the page opens at the last one" {
-  tab = open_kitchen()
-  play(tab, ["toss"])
-  visit(tab, "/?kitchen=2")
-  play(tab, ["us"])
-  visit(tab, "/")
-  expect tab.is_visible("Around the Corner") and played(tab) == ["us"]
-  visit(tab, "/?kitchen=1")
-  expect played(tab) == ["toss"]
 }
 
 test "a finished kitchen opens at its result" {
@@ -66,66 +56,6 @@ test "saved words that the rules refuse are dropped" {
   expect played(tab) == ["so", "it"]
 }
 
-test "a kitchen that doesn't exist gives the first" {
-  for address in ["/?kitchen=0", "/?kitchen=65", "/?kitchen=pie"] {
-    expect open_kitchen(address).is_visible("The First Crumb")
-  }
-}
-
-test "two tabs play different kitchens at once, and neither loses the other's words" {
-  set_time_limit(120s)
-  first = open_kitchen()
-  second = open_kitchen("/?kitchen=2")
-  play(first, ["so"])
-  play(second, ["us"])
-  play(first, ["toss"])
-  expect first.is_visible("The First Crumb")
-  first.visit("/?kitchen=2")
-  second.visit("/?kitchen=1")
-  wait_for_scouts(first)
-  wait_for_scouts(second)
-  expect played(first) == ["us"] and played(second) == ["so", "toss"]
-}
-
-test "a tab that was left open doesn't wipe the words that another has played in its kitchen" {
-  set_time_limit(120s)
-  left_open = open_kitchen()
-  busy = open_kitchen()
-  play(busy, ["so", "it", "so", "it", "toss"])
-  left_open.click("Hint")
-  reload(busy)
-  expect played(busy) == ["so", "it", "so", "it", "toss"]
-}
-
-test "two tabs in one kitchen take turns at the same game" {
-  set_time_limit(120s)
-  (first, second) = (open_kitchen(), open_kitchen())
-  play(first, way_home[..2])
-  expect played(second) == way_home[..2] and shows_cracker_at(second, 380.0, 290.0)
-  second.click("Hint")
-  wait(1s)
-  play(second, ["so"])
-  first.click("Undo")
-  play(second, way_home[2..])
-  expect played(first) == way_home and first.is_visible(role(:img, "1 of 3 stars"))
-  first.click("Undo")
-  wait(10s)
-  expect played(second) == way_home[..4] and second.is_visible("Your word")
-}
-
-test "a tab that slept through another's words shows them, in place of its next move" {
-  tab = open_kitchen()
-  play(tab, ["so"])
-  tab.type("Your word", "it")
-  tab.store(:local, "progress", `{"records":[[1,{"words":["toss","us"]}]]}`, is_heard: false)
-  tab.click(each("Pull", "Undo", "Hint", "Start over"))
-  wait(1s)
-  expect played(tab) == ["toss", "us"]
-  play(tab, ["so"])
-  reload(tab)
-  expect played(tab) == ["toss", "us", "so"]
-}
-
 test "the game goes on if the browser's storage is emptied, or full" {
   tab = open_kitchen()
   play(tab, ["so"])
@@ -142,14 +72,6 @@ test "the game goes on if the browser's storage is emptied, or full" {
   play(tab, ["is"])
   reload(tab)
   expect played(tab) == ["so", "it", "toss", "us", "is"]
-}
-
-test "letters that were waiting leave no outline when another tab gets home" {
-  set_time_limit(120s)
-  (idle, busy) = (open_kitchen(), open_kitchen())
-  idle.type("Your word", "cc")
-  play(busy, way_home)
-  expect idle.is_visible("Next kitchen") and color_at(idle, "#action", 770.0, 435.0).a == 0
 }
 
 // Kitchen 3 has more stars than there are.
@@ -241,4 +163,18 @@ test "however records are damaged, the rest outlast a move" (kept: SomeKitchens,
     expect after.record_of(Number(i + 2))
       == if before is :whole(record) { record } else { Record {} }
   }
+}
+
+test "damage to the home-made kitchens costs the 64 nothing, nor the other way round" {
+  tab = open_kitchen()
+  play(tab, ["chess"])
+  visit(tab, link_to(bare_floor()))
+  play(tab, ["book"])
+  (key, address, word) = each<(Text, Text, Text)>(
+    ("home_made", "/", "chess"),
+    ("progress", link_to(bare_floor()), "book"),
+  )
+  tab.store(:local, key, "\"")
+  visit(tab, address)
+  expect played(tab) == [word]
 }

@@ -3,9 +3,7 @@ import ../building/design { Design, Spot }
 import ../building/samples { bare_floor, bare_floor_named }
 import ../kitchens/shelf { Shelf }
 import ../lister { home_made, open_rename, remove_at, rename_at }
-import ../player {
-  get_home, link_to, open_kitchen, play, played, reload, visit, wait_for_scouts, way_home,
-}
+import ../player { get_home, link_to, open_kitchen, play, played, visit, wait_for_scouts, way_home }
 
 with test_tabs
 
@@ -64,22 +62,6 @@ test "home-made kitchens are listed newest first, and Remove asks and then forge
   tab.click(css(".home-made li:last-child a"))
   wait_for_scouts(tab)
   expect played(tab) == ["book"] and tab.count(role(:dialog)) == 0
-}
-
-test "a kitchen that's removed while it's shown gives way, and no tab brings its words back" {
-  set_time_limit(120s)
-  tab = open_kitchen("/?kitchen=2")
-  visit(tab, link_to(bare_floor()))
-  play(tab, ["book"])
-  other = open_kitchen(link_to(bare_floor()))
-  tab.click("Kitchens")
-  remove_at(tab, 1)
-  reload(tab)
-  tab.click("Kitchens")
-  expect tab.address() == "/?kitchen=2" and home_made(tab) == []
-  expect played(other) == []
-  play(other, ["zoo"])
-  expect played(other) == ["zoo"] and home_made(tab) == ["Bare Floor"]
 }
 
 test "many home-made kitchens are shown eight at a time" {

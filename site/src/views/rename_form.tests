@@ -1,16 +1,9 @@
 import test_tabs { BrowserTab, css, role }
 import ../building/samples { bare_floor, bare_floor_named }
-import ../lister { home_made, open_rename, rename_at, rename_newest }
-import ../maker { put, scout_and_play }
-import ../player { link_to, open_kitchen, play, played, visit, wait_for_scouts }
+import ../lister { home_made, is_back_at_rename, open_rename, rename_at, rename_newest }
+import ../player { link_to, open_kitchen, play, played, visit }
 
 with test_tabs
-
-fn is_back_at_rename(tab: BrowserTab, name: Str) -> Bool {
-  tab.is_visible(role(:dialog, "Kitchens"))
-    and not tab.is_visible("New name")
-    and tab.is_focused("Rename {name}")
-}
 
 test "Rename opens the name, selected, and however the field closes the focus is back on Rename" {
   set_time_limit(120s)
@@ -66,31 +59,6 @@ test "saving the present name changes nothing" {
   tab.press("enter")
   expect is_back_at_rename(tab, "Bare Floor") and played(tab) == ["book"]
   expect tab.stored(:local, "home_made") == before and tab.address() == link_to(bare_floor())
-}
-
-test "renaming a kitchen that isn't shown keeps its place and its words, and doesn't open it" {
-  set_time_limit(120s)
-  tab = open_kitchen(link_to(bare_floor()))
-  play(tab, ["book"])
-  tab.click("Build")
-  put(tab, "Nest", 461, 300)
-  scout_and_play(tab)
-  play(tab, ["look"])
-  visit(tab, "/?kitchen=1")
-  play(tab, ["chess"])
-  tab.click("Kitchens")
-  rename_at(tab, 2, "First try")
-  expect home_made(tab) == ["Bare Floor", "First try"] and is_back_at_rename(tab, "First try")
-  expect tab.texts(css("aside h2")) == ["The First Crumb"] and tab.address() == "/?kitchen=1"
-  visit(tab, "/")
-  expect tab.address() == "/?kitchen=1" and played(tab) == ["chess"]
-  tab.click("Kitchens")
-  rename_at(tab, 2, "Bare Floor")
-  expect home_made(tab) == ["Bare Floor", "Bare Floor"]
-  expect tab.is_focused(css(".home-made li:last-child [aria-label^=Rename]"))
-  tab.click(css(".home-made li:last-child a"))
-  wait_for_scouts(tab)
-  expect played(tab) == ["book"] and tab.address() == link_to(bare_floor())
 }
 
 test "a name that would make a kitchen the same as another is refused, and both keep their games" {

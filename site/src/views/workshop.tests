@@ -5,8 +5,8 @@ import ../maker {
   add_block, center, is_offered, news, open_builder, scout_and_play, send_scouts, sides,
 }
 import ../player {
-  copied_address, link_to, open_kitchen, play, played, reload, replace_stored, shows_cracker_at,
-  take_hint, visit, wait_for_scouts, way_home,
+  copied_address, link_to, open_kitchen, play, played, replace_stored, shows_cracker_at, take_hint,
+  visit, wait_for_scouts, way_home,
 }
 
 with test_tabs
@@ -104,13 +104,6 @@ test "a reload keeps the builder and its draft, and Undo takes back a whole go a
   tab.click("Close the builder")
   wait_for_scouts(tab)
   expect tab.address() == "/?kitchen=1"
-}
-
-test "the builder's address gives the kitchen last played, if there's no draft that can be read" {
-  tab = open_builder("/?kitchen=2")
-  tab.store(:local, "draft", each<Text?>(none, `{"design":7}`), is_heard: false)
-  reload(tab)
-  expect tab.address() == "/?kitchen=2"
 }
 
 test "Build asks only before it replaces edits that haven't been played" {

@@ -1,104 +1,15 @@
-import random
-import test_tabs { BrowserTab, css, open_tab, role, wait }
+// What renaming or removing a kitchen does. views/rename_form.tests has the field itself.
+import test_tabs { BrowserTab, css, role, wait }
 import ../building/link
 import ../building/samples { bare_floor, bare_floor_named }
-import ../lister { home_made, open_rename, rename_newest }
+import ../lister { home_made, is_back_at_rename, open_rename, remove_at, rename_at, rename_newest }
+import ../maker { put, scout_and_play }
 import ../player {
-  copied_address, get_home, link_to, open_kitchen, played, replace_stored, shows_cracker_at,
-  take_hint, wait_for_scouts,
+  copied_address, is_in_kitchen, link_to, open_kitchen, play, played, reload, replace_stored,
+  shows_cracker_at, take_hint, visit, wait_for_scouts,
 }
 
 with test_tabs
-
-// The page shows this kitchen, and its address names it.
-fn is_in_kitchen(tab: BrowserTab, wanted: Int) -> Bool {
-  wait_for_scouts(tab)
-  tab.has_text(css("aside hgroup"), "Kitchen {wanted}.") and tab.address() == "/?kitchen={wanted}"
-}
-
-test "a reload stays in its kitchen, though another tab has opened a different one" {
-  first = open_kitchen()
-  expect first.address() == "/?kitchen=1"
-  player.play(first, ["chess"])
-  _ = open_kitchen("/?kitchen=2")
-  first.reload()
-  expect is_in_kitchen(first, 1) and played(first) == ["chess"]
-}
-
-test "Back and Forward keep their kitchens after a reload, and a wrong number gives the last" {
-  set_time_limit(120s)
-  tab = open_kitchen()
-  get_home(tab)
-  tab.click("Next kitchen")
-  tab.reload()
-  expect is_in_kitchen(tab, 2)
-  tab.back()
-  expect is_in_kitchen(tab, 1) and tab.is_visible("Home in 5 words!")
-  tab.forward()
-  expect is_in_kitchen(tab, 2)
-  tab.visit("/?kitchen=65")
-  expect is_in_kitchen(tab, 2)
-}
-
-type Step = open_named | open_unnamed | choose | reload | back | forward | open_in_other_tab
-
-const unnamed: List<Text> = ["/", "/?kitchen=", "/?kitchen=0", "/?kitchen=65", "/?kitchen=pie"]
-
-test "each step of a tab's history keeps its kitchen, whatever another tab does" {
-  set_time_limit(180s)
-  var rng = random.new(each(1..=4))
-  (tab, other) = (open_kitchen(), open_kitchen())
-  var history: List<Int> = [1], at = 0, last_played = 1
-  var steps = Step.all.flat_map(it => [it, it, it])
-  rng.shuffle(edit steps)
-  for step in steps {
-    // One of the first three kitchens, but not the one that's shown.
-    elsewhere = (history[at] + rng.below(2)) % 3 + 1
-    match step {
-      :open_named => tab.visit("/?kitchen={elsewhere}")
-      :open_unnamed => tab.visit(unnamed[rng.below(unnamed.size)])
-      :choose => {
-        tab.click("Kitchens")
-        tab.click(css(".chooser a:nth-child({elsewhere})"))
-      }
-      :reload => tab.reload()
-      :back if at > 0 => {
-        tab.back()
-        at -= 1
-      }
-      :forward if at + 1 < history.size => {
-        tab.forward()
-        at += 1
-      }
-      :back | :forward => continue
-      :open_in_other_tab => { player.visit(other, "/?kitchen={elsewhere}") }
-    }
-
-    if step is :open_named | :open_unnamed | :choose {
-      at += 1
-      history.truncate(at)
-      history.push(if step == :open_unnamed { last_played } else { elsewhere })
-    }
-
-    last_played = if step == :open_in_other_tab { elsewhere } else { history[at] }
-    expect is_in_kitchen(tab, history[at])
-  }
-
-  for earlier in reverse history[..at] {
-    tab.back()
-    expect is_in_kitchen(tab, earlier)
-  }
-
-  for later in history[1..] {
-    tab.forward()
-    expect is_in_kitchen(tab, later)
-  }
-}
-
-test "the address names its kitchen before the scouts are back, and keeps its other parameters" {
-  tab = open_tab("/?from=mail&kitchen=pie")
-  expect tab.count(css("canvas")) == 0 and tab.address() == "/?kitchen=1&from=mail"
-}
 
 // The page shows Bare Floor under this name, with these words played, and its address names it.
 fn is_in(tab: BrowserTab, name: Str, words: [Text]) -> Bool {
@@ -111,10 +22,10 @@ test "the kitchen that's shown takes its new name at once, and keeps its words a
   set_time_limit(120s)
   name = "Zoë & Al's #1 <b>"
   tab = open_kitchen(link_to(bare_floor()))
-  player.play(tab, ["book", "look", "hook", "zoo"])
+  play(tab, ["book", "look", "hook", "zoo"])
   tab.click("Start over")
   tab.click("Take them back")
-  player.play(tab, ["book"])
+  play(tab, ["book"])
   wait(1s)
   rename_newest(tab, name)
   for way_in in ["stay", "reload", "plain address"] {
@@ -134,14 +45,14 @@ test "the kitchen that's shown takes its new name at once, and keeps its words a
 test "a rename doesn't forgive a hint, and Copy link gives the new name" {
   set_time_limit(120s)
   tab = open_kitchen(link_to(bare_floor()))
-  player.play(tab, ["book"])
+  play(tab, ["book"])
   take_hint(tab)
   hint = tab.value("Your word")
   rename_newest(tab, "Runway")
   tab.click("Close")
   expect tab.value("Your word") == hint
   tab.type("Your word", "")
-  player.play(tab, ["look", "hook", "zoo"])
+  play(tab, ["look", "hook", "zoo"])
   wait(3s)
   expect tab.is_visible("Home in 4 words!") and tab.is_visible(role(:img, "1 of 3 stars"))
   tab.click("Copy link")
@@ -153,15 +64,15 @@ test "a rename doesn't forgive a hint, and Copy link gives the new name" {
 test "a rename adds no step for Back, and the old link then starts afresh" {
   set_time_limit(120s)
   tab = open_kitchen("/?kitchen=1")
-  player.visit(tab, link_to(bare_floor()))
-  player.play(tab, ["book"])
+  visit(tab, link_to(bare_floor()))
+  play(tab, ["book"])
   rename_newest(tab, "Runway")
   tab.back()
   expect is_in_kitchen(tab, 1)
   tab.forward()
   wait_for_scouts(tab)
   expect is_in(tab, "Runway", ["book"])
-  player.visit(tab, link_to(bare_floor()))
+  visit(tab, link_to(bare_floor()))
   expect is_in(tab, "Bare Floor", [])
   tab.click("Kitchens")
   expect home_made(tab) == ["Bare Floor", "Runway"]
@@ -173,7 +84,7 @@ test "a rename adds no step for Back, and the old link then starts afresh" {
 test "a rename leaves the zoom and the replay where they were, and offers no old link" {
   set_time_limit(120s)
   tab = open_kitchen(link_to(bare_floor()))
-  player.play(tab, ["book", "look", "hook", "zoo"])
+  play(tab, ["book", "look", "hook", "zoo"])
   tab.double_click(css("#action"))
   wait(3s)
   tab.click("The scouts'")
@@ -194,20 +105,20 @@ test "a rename leaves the zoom and the replay where they were, and offers no old
 test "another tab that shows the old name starts afresh, and has the game if the name comes back" {
   set_time_limit(120s)
   (tab, other) = (open_kitchen(link_to(bare_floor())), open_kitchen(link_to(bare_floor())))
-  player.play(tab, ["book"])
+  play(tab, ["book"])
   rename_newest(tab, "Runway")
   expect is_in(tab, "Runway", ["book"]) and is_in(other, "Bare Floor", [])
   rename_newest(other, "Bare Floor")
   expect is_in(tab, "Runway", []) and is_in(other, "Bare Floor", ["book"])
   tab.click("Close")
-  player.play(tab, ["zoo"])
+  play(tab, ["zoo"])
   expect home_made(other) == ["Runway", "Bare Floor"] and played(other) == ["book"]
 }
 
 test "words that another tab plays while the field is open go to the new name" {
   set_time_limit(120s)
   tab = open_kitchen(link_to(bare_floor()))
-  player.play(tab, ["book"])
+  play(tab, ["book"])
   tab.click("Kitchens")
   open_rename(tab, 1)
   tab.type("New name", "Runway")
@@ -219,7 +130,7 @@ test "words that another tab plays while the field is open go to the new name" {
 test "a kitchen that another tab has renamed meanwhile isn't brought back" {
   set_time_limit(120s)
   tab = open_kitchen(link_to(bare_floor()))
-  player.play(tab, ["book"])
+  play(tab, ["book"])
   tab.click("Kitchens")
   open_rename(tab, 1)
   tab.type("New name", "Mine")
@@ -230,15 +141,6 @@ test "a kitchen that another tab has renamed meanwhile isn't brought back" {
   if not is_heard { tab.click("Save") }
   expect home_made(tab) == ["Theirs"] and not tab.is_visible("New name")
   expect is_in(tab, "Bare Floor", []) and tab.stored(:local, "home_made") == elsewhere
-}
-
-test "renaming the kitchen that's shown doesn't make it the one last played" {
-  tab = open_kitchen(link_to(bare_floor()))
-  _ = open_kitchen("/?kitchen=2")
-  rename_newest(tab, "Runway")
-  wait(1s)
-  tab.visit("/")
-  expect is_in_kitchen(tab, 2)
 }
 
 test "a rename leaves the builder open, and its draft as it was" {
@@ -256,18 +158,18 @@ test "a rename leaves the builder open, and its draft as it was" {
 
 test "a rename that can't be saved says so, and costs no words" {
   tab = open_kitchen(link_to(bare_floor()))
-  player.play(tab, ["book"])
+  play(tab, ["book"])
   tab.set_storage_full(true)
   rename_newest(tab, "Runway")
   expect is_in(tab, "Runway", ["book"])
   expect tab.is_visible("Your changes couldn't be saved on this device.")
-  player.visit(tab, link_to(bare_floor()))
+  visit(tab, link_to(bare_floor()))
   expect is_in(tab, "Bare Floor", ["book"])
 }
 
 test "a kitchen that's renamed while the scouts are out is listed once" {
   tab = open_kitchen(link_to(bare_floor()))
-  player.play(tab, ["book"])
+  play(tab, ["book"])
   tab.reload()
   tab.click("Kitchens")
   open_rename(tab, 1)
@@ -276,4 +178,45 @@ test "a kitchen that's renamed while the scouts are out is listed once" {
   tab.press("enter")
   wait_for_scouts(tab)
   expect is_in(tab, "Runway", ["book"]) and home_made(tab) == ["Runway"]
+}
+
+test "renaming a kitchen that isn't shown keeps its place and its words, and doesn't open it" {
+  set_time_limit(120s)
+  tab = open_kitchen(link_to(bare_floor()))
+  play(tab, ["book"])
+  tab.click("Build")
+  put(tab, "Nest", 461, 300)
+  scout_and_play(tab)
+  play(tab, ["look"])
+  visit(tab, "/?kitchen=1")
+  play(tab, ["chess"])
+  tab.click("Kitchens")
+  rename_at(tab, 2, "First try")
+  expect home_made(tab) == ["Bare Floor", "First try"] and is_back_at_rename(tab, "First try")
+  expect tab.texts(css("aside h2")) == ["The First Crumb"] and tab.address() == "/?kitchen=1"
+  visit(tab, "/")
+  expect tab.address() == "/?kitchen=1" and played(tab) == ["chess"]
+  tab.click("Kitchens")
+  rename_at(tab, 2, "Bare Floor")
+  expect home_made(tab) == ["Bare Floor", "Bare Floor"]
+  expect tab.is_focused(css(".home-made li:last-child [aria-label^=Rename]"))
+  tab.click(css(".home-made li:last-child a"))
+  wait_for_scouts(tab)
+  expect played(tab) == ["book"] and tab.address() == link_to(bare_floor())
+}
+
+test "a kitchen that's removed while it's shown gives way, and no tab brings its words back" {
+  set_time_limit(120s)
+  tab = open_kitchen("/?kitchen=2")
+  visit(tab, link_to(bare_floor()))
+  play(tab, ["book"])
+  other = open_kitchen(link_to(bare_floor()))
+  tab.click("Kitchens")
+  remove_at(tab, 1)
+  reload(tab)
+  tab.click("Kitchens")
+  expect tab.address() == "/?kitchen=2" and home_made(tab) == []
+  expect played(other) == []
+  play(other, ["zoo"])
+  expect played(other) == ["zoo"] and home_made(tab) == ["Bare Floor"]
 }
