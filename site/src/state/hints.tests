@@ -3,7 +3,9 @@ import test_tabs { becomes_true, css, role, wait }
 import ../building/samples { bare_floor, bare_floor_named }
 import ../kitchens/published { published }
 import ../lister { rename_newest }
-import ../player { link_to, open_kitchen, play, played, take_hint, visit }
+import ../player {
+  get_home, link_to, open_kitchen, play, played, reload, take_hint, visit, way_home,
+}
 import ../words/words
 
 with test_tabs
@@ -126,4 +128,29 @@ test "a hint that's on its way still comes if the kitchen is renamed" {
   rename_newest(tab, "Runway")
   expect tab.value("Your word") == ""
   expect becomes_true(1s, () => tab.value("Your word") != "") and tab.is_focused("Rename Runway")
+}
+
+test "a hint costs two stars, even after a reload, until the player starts over" {
+  set_time_limit(120s)
+  tab = open_kitchen()
+  tab.click("Hint")
+  reload(tab)
+  play(tab, way_home)
+  reload(tab)
+  expect tab.is_visible(role(:img, "1 of 3 stars"))
+  tab.click("Start over")
+  tab.click("Take them back")
+  play(tab, ["is", "is"] + way_home)
+  reload(tab)
+  expect tab.is_visible(role(:img, "2 of 3 stars")) and tab.is_visible("The scouts took 1 fewer.")
+}
+
+test "undoing a hinted word doesn't forgive the hint" {
+  tab = open_kitchen()
+  tab.click("Hint")
+  tab.press("enter")
+  expect played(tab) == ["sass"]
+  tab.click("Undo")
+  get_home(tab)
+  expect tab.is_visible(role(:img, "1 of 3 stars"))
 }

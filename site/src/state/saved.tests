@@ -2,9 +2,10 @@ import json
 import test_tabs { css, role }
 import ../building/samples { bare_floor }
 import ../kitchens/puzzle { Number }
+import ../maker { put, scout_and_play }
 import ../player {
   get_home, link_to, open_kitchen, open_saved, play, played, reload, shows_cracker_at, visit,
-  wait_for_scouts, way_home,
+  wait_for_scouts,
 }
 
 with test_tabs
@@ -24,29 +25,15 @@ test "a finished kitchen opens at its result" {
   expect tab.is_visible("Home in 5 words!") and tab.is_visible(role(:img, "3 of 3 stars"))
 }
 
-test "a hint costs two stars, even after a reload, until the player starts over" {
-  set_time_limit(120s)
-  tab = open_kitchen()
-  tab.click("Hint")
-  reload(tab)
-  play(tab, way_home)
-  reload(tab)
-  expect tab.is_visible(role(:img, "1 of 3 stars"))
-  tab.click("Start over")
-  tab.click("Take them back")
-  play(tab, ["is", "is"] + way_home)
-  reload(tab)
-  expect tab.is_visible(role(:img, "2 of 3 stars")) and tab.is_visible("The scouts took 1 fewer.")
-}
-
-test "undoing a hinted word doesn't forgive the hint" {
-  tab = open_kitchen()
-  tab.click("Hint")
-  tab.press("enter")
-  expect played(tab) == ["sass"]
-  tab.click("Undo")
-  get_home(tab)
-  expect tab.is_visible(role(:img, "1 of 3 stars"))
+test "a copy that differs by one pixel has a game of its own" {
+  tab = open_kitchen(link_to(bare_floor()))
+  play(tab, ["book"])
+  tab.click("Build")
+  put(tab, "Nest", 461, 300)
+  scout_and_play(tab)
+  expect played(tab) == []
+  visit(tab, link_to(bare_floor()))
+  expect played(tab) == ["book"]
 }
 
 test "saved words that the rules refuse are dropped" {

@@ -42,3 +42,11 @@ test "turning Sound off silences the rest of a word" {
   wait(2s)
   expect pitches_heard().size == 2
 }
+
+test "the sound can be turned off, and stays off" {
+  tab = open_kitchen()
+  expect tab.attribute("Sound", "aria-pressed") == "true"
+  tab.click("Sound")
+  tab.reload()
+  expect tab.attribute("Sound", "aria-pressed") == "false"
+}

@@ -1,5 +1,5 @@
 import test_tabs { BrowserTab, css, wait }
-import ../player { color_at, get_home, open_kitchen, play }
+import ../player { color_at, get_home, open_kitchen, play, played, shows_cracker_at }
 
 with test_tabs
 
@@ -83,4 +83,20 @@ test "the cracker's canvas lies exactly on the walls', at any size or zoom" {
   wait(1s)
   zoomed = tab.bounding_box(css("#scenery"))
   expect tab.bounding_box(css("#action")) == zoomed and zoomed.width > whole.width * 1.5
+}
+
+test "a word moves the cracker, one tug after another" {
+  tab = open_kitchen()
+  expect shows_cracker_at(tab, 140.0, 250.0)
+  play(tab, ["toss"])
+  expect played(tab) == ["toss"] and not shows_cracker_at(tab, 220.0, 250.0)
+  wait(1s)
+  expect shows_cracker_at(tab, 220.0, 250.0) and not shows_cracker_at(tab, 140.0, 250.0)
+}
+
+test "the picture says in words where the nest is" {
+  tab = open_kitchen()
+  play(tab, ["chess"])
+  expect tab.name_of(css("#action"))
+    == "From the cracker, the nest is 530 right and 60 down. A tug is 40."
 }

@@ -46,3 +46,12 @@ test "a home-made kitchen isn't shown or saved until the scouts are back" {
   wait_for_scouts(tab)
   expect tab.is_visible("Home-made. The scouts got home in 4 words.") and saved_text(tab) != []
 }
+
+test "no kitchen is shown until the scouts are back" {
+  tab = open_tab("/")
+  expect tab.is_visible("The scouts are looking for a way through kitchen 1…")
+  expect tab.count(css("canvas")) == 0
+  wait(1s)
+  expect tab.is_visible("Kitchen 1. The scouts got home in 6 words.")
+    and tab.count(css("canvas")) == 2
+}

@@ -4,7 +4,7 @@ import ../maker {
   add_block, center, choose, is_offered, news, open_builder, put, scout_and_play, send_scouts,
   sides,
 }
-import ../player { copied_address, link_to, open_kitchen, play, played, shows_cracker_at, visit }
+import ../player { copied_address, link_to, play, shows_cracker_at }
 
 with test_tabs
 
@@ -35,17 +35,6 @@ test "a thing that's added outlasts a reload, and stops the cracker" {
   play(tab, ["book", "look"])
   wait(3s)
   expect shows_cracker_at(tab, 240.0, 300.0) and tab.count(css(".played .stopped")) == 2
-}
-
-test "a copy that differs by one pixel has a game of its own" {
-  tab = open_kitchen(link_to(bare_floor()))
-  play(tab, ["book"])
-  tab.click("Build")
-  put(tab, "Nest", 461, 300)
-  scout_and_play(tab)
-  expect played(tab) == []
-  visit(tab, link_to(bare_floor()))
-  expect played(tab) == ["book"]
 }
 
 fn thing_count(tab: BrowserTab) -> Int { tab.count(css(".chosen option")) - 2 }

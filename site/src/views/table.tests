@@ -1,5 +1,5 @@
-import test_tabs
-import ../player { get_home, open_kitchen, play, played, way_home }
+import test_tabs { wait }
+import ../player { get_home, open_kitchen, play, played, shows_cracker_at, way_home }
 
 with test_tabs
 
@@ -49,4 +49,14 @@ test "at any point in a game, one click takes back three words at most" {
     tab.press("escape")
     expect played(tab).size == if count > 3 { count } else { 0 }
   }
+}
+
+test "Undo takes back a word, even while the ants are pulling, and Start over takes back all" {
+  tab = open_kitchen()
+  play(tab, ["so", "so", "toss"])
+  tab.click("Undo")
+  wait(2s)
+  expect played(tab) == ["so", "so"] and shows_cracker_at(tab, 220.0, 250.0)
+  tab.click("Start over")
+  expect played(tab) == [] and shows_cracker_at(tab, 140.0, 250.0)
 }

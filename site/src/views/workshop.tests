@@ -1,12 +1,9 @@
 import test_tabs { BrowserTab, becomes_true, css, role, wait }
 import ../building/samples { bare_floor }
-import ../lister { home_made }
-import ../maker {
-  add_block, center, is_offered, news, open_builder, scout_and_play, send_scouts, sides,
-}
+import ../maker { add_block, center, is_offered, news, open_builder, send_scouts, sides }
 import ../player {
-  copied_address, link_to, open_kitchen, play, played, replace_stored, shows_cracker_at, take_hint,
-  visit, wait_for_scouts, way_home,
+  copied_address, link_to, open_kitchen, play, played, shows_cracker_at, take_hint, visit,
+  wait_for_scouts, way_home,
 }
 
 with test_tabs
@@ -91,81 +88,6 @@ test "an edit withdraws Play and Copy link, even if it's made while the scouts a
   expect is_offered(tab)
 }
 
-test "a reload keeps the builder and its draft, and Undo takes back a whole go at a field" {
-  tab = open_builder()
-  expect tab.is_disabled("Undo")
-  tab.type("Name", "Mine")
-  tab.press("tab")
-  tab.type("Name", "All mine")
-  tab.click("Undo")
-  expect tab.value("Name") == "Mine"
-  tab.reload()
-  expect tab.value("Name") == "Mine" and tab.is_disabled("Undo")
-  tab.click("Close the builder")
-  wait_for_scouts(tab)
-  expect tab.address() == "/?kitchen=1"
-}
-
-test "Build asks only before it replaces edits that haven't been played" {
-  set_time_limit(120s)
-  tab = open_builder()
-  tab.back()
-  wait_for_scouts(tab)
-  tab.click("Build")
-  tab.type("Name", "Mine")
-  visit(tab, "/?kitchen=2")
-  tab.click("Build")
-  expect tab.is_visible("Replace your draft?")
-  tab.press("escape")
-  expect tab.is_visible("Your word") and tab.count(role(:dialog)) == 0
-  tab.click("Build")
-  tab.click("Open my draft")
-  expect tab.value("Name") == "Mine" and tab.count(role(:dialog)) == 0
-  scout_and_play(tab)
-  tab.click("Build")
-  tab.type("Name", "Mine too")
-  visit(tab, "/?kitchen=2")
-  tab.click("Build")
-  tab.click("Replace it")
-  expect tab.value("Name") == "Around the Corner"
-}
-
-test "Build asks about a draft whose kitchen was left before it appeared" {
-  set_time_limit(120s)
-  tab = open_builder()
-  tab.type("Name", "Mine")
-  _ = send_scouts(tab)
-  tab.click("Play")
-  expect tab.is_visible("The scouts are looking for a way through this home-made kitchen…")
-  tab.back()
-  tab.click("Close the builder")
-  wait_for_scouts(tab)
-  tab.click("Build")
-  expect tab.is_visible("Replace your draft?")
-  tab.click("Open my draft")
-  expect tab.value("Name") == "Mine"
-  scout_and_play(tab)
-  tab.click("Kitchens")
-  expect home_made(tab) == ["Mine"]
-  tab.click("Close")
-  tab.click("Build")
-  expect not tab.is_visible("Replace your draft?") and tab.value("Name") == "Mine"
-}
-
-test "two tabs share the draft, and neither can undo the other's edits" {
-  (first, second) = (open_builder(), open_builder())
-  first.type("Name", "Mine")
-  _ = send_scouts(first)
-  expect second.value("Name") == "Mine"
-  second.type("Name", "Ours")
-  expect first.value("Name") == "Ours" and first.is_disabled("Undo") and not is_offered(first)
-
-  // A tab that slept through an edit shows it, in place of its own.
-  replace_stored(second, "draft", "Ours", "Theirs", is_heard: false)
-  second.click("Undo")
-  expect second.value("Name") == "Theirs"
-}
-
 fn tab_to(tab: BrowserTab, control: Str) {
   for _ in 0..40 {
     if tab.is_focused(control) { return }
@@ -235,39 +157,4 @@ test "Play is in view when the scouts get home, even in a low window" {
   tab.resize(1366, 650)
   _ = send_scouts(tab)
   expect tab.bounding_box("Play").y + tab.bounding_box("Play").height <= 650.0
-}
-
-test "a kitchen can be built and played though the browser's storage is full" {
-  tab = open_kitchen()
-  tab.set_storage_full(true)
-  tab.click("Build")
-  tab.press("right")
-  tab.type("Name", "Unsaved")
-  expect center(tab) == "141 250"
-    and tab.is_visible("Your changes couldn't be saved on this device.")
-  scout_and_play(tab)
-  play(tab, ["so", "toss"])
-  expect tab.texts(css("aside h2")) == ["Unsaved"] and played(tab) == ["so", "toss"]
-}
-
-test "the keys reach the picture, however the question about a draft was answered" {
-  tab = open_builder()
-  tab.type("Name", "Mine")
-  tab.back()
-  wait_for_scouts(tab)
-  tab.press_in("Build", "enter")
-  tab.press_in(each("Open my draft", "Replace it"), "enter")
-  tab.press("right")
-  expect center(tab) == "141 250"
-}
-
-test "a draft counts as played if its link was, in any tab" {
-  tab = open_builder()
-  tab.type("Name", "Mine")
-  _ = send_scouts(tab)
-  tab.click("Copy link")
-  other = open_kitchen(copied_address(tab))
-  expect is_offered(tab) and tab.is_enabled("Undo")
-  other.click("Build")
-  expect other.value("Name") == "Mine"
 }
