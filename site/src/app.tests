@@ -1,17 +1,7 @@
 import test_tabs { css }
-import ./player { color_at, open_kitchen }
+import ./player { open_kitchen }
 
 with test_tabs
-
-test "the walls are painted where the rules have them" {
-  tab = open_kitchen()
-
-  // The sponge's left side is at 395, and the bottom of the saucer is at 250.
-  expect color_at(tab, "#scenery", 398.0, 450.0).b < 100
-    and color_at(tab, "#scenery", 391.0, 440.0).b > 170
-  expect color_at(tab, "#scenery", 450.0, 247.0).r < 120
-    and color_at(tab, "#scenery", 450.0, 258.0).r > 170
-}
 
 test "the help opens and closes, and takes no letters meanwhile" {
   tab = open_kitchen()

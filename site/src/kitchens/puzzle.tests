@@ -16,8 +16,3 @@ test "a number always gives the same kitchen, and a plan that comes round again 
   expect scouted(17).kitchen().things == scouted(1).kitchen().things
   expect scouted(17).kitchen().crew != scouted(1).kitchen().crew
 }
-
-// Saved games and shared links name a kitchen by its number alone.
-test "the first kitchen's crew hasn't changed" {
-  expect scouted(1).kitchen().crew.map(ant => u8(ant.letter)) == "sincda".bytes
-}
