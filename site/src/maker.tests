@@ -8,6 +8,11 @@ pub fn open_builder(address: Str = "/") -> BrowserTab {
   tab
 }
 
+pub fn close_builder(tab: BrowserTab) {
+  tab.click("Close the builder")
+  wait_for_scouts(tab)
+}
+
 pub fn news(tab: BrowserTab) -> Text { tab.texts(css(".news")).join(" ") }
 
 // Returns what they report.

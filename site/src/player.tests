@@ -48,6 +48,12 @@ pub fn reload(tab: BrowserTab) {
   wait_for_scouts(tab)
 }
 
+pub fn choose_kitchen(tab: BrowserTab, place_in_round: Int) {
+  tab.click("Kitchens")
+  tab.click(css(".chooser a:nth-child({place_in_round})"))
+  wait_for_scouts(tab)
+}
+
 pub fn link_to(design: Design) -> Text { "/?m={link.code_of(design)}" }
 
 // The link that was copied, without its scheme and host.

@@ -1,6 +1,6 @@
 import test_tabs { css }
-import ../maker { center, is_offered, open_builder, scout_and_play, send_scouts }
-import ../player { open_kitchen, play, played, replace_stored, wait_for_scouts }
+import ../maker { center, close_builder, is_offered, open_builder, scout_and_play, send_scouts }
+import ../player { open_kitchen, play, played, replace_stored }
 
 with test_tabs
 
@@ -14,8 +14,7 @@ test "a reload keeps the builder and its draft, and Undo takes back a whole go a
   expect tab.value("Name") == "Mine"
   tab.reload()
   expect tab.value("Name") == "Mine" and tab.is_disabled("Undo")
-  tab.click("Close the builder")
-  wait_for_scouts(tab)
+  close_builder(tab)
   expect tab.address() == "/?kitchen=1"
 }
 

@@ -1,10 +1,10 @@
 // Which kitchen counts as the one last played.
 import random
-import test_tabs { BrowserTab, css, open_blank_tab, wait }
+import test_tabs { BrowserTab, becomes_true, css, open_blank_tab, wait }
 import ../building/link
 import ../building/samples { bare_floor, bare_floor_named }
 import ../lister { home_made, remove_at, rename_at, rename_newest }
-import ../maker { open_builder, scout_and_play }
+import ../maker { close_builder, open_builder, scout_and_play }
 import ../player {
   is_in_kitchen, link_to, open_kitchen, play, played, reload, take_hint, visit, wait_for_scouts,
 }
@@ -59,8 +59,7 @@ test "playing words makes a kitchen the one last played, though another was open
   play(tab, ["soots", "noons", "boons"])
   tab.click("Build")
   expect tab.attribute("Close the builder", "href") == "?kitchen=5"
-  tab.click("Close the builder")
-  wait_for_scouts(tab)
+  close_builder(tab)
   expect tab.has_text(css("aside hgroup"), "Kitchen 5.")
   expect played(tab) == ["soots", "noons", "boons"]
   visit(tab, "/")
@@ -76,6 +75,17 @@ test "a refused word doesn't make a kitchen the one last played, but Undo does" 
   expect plain_address() == "/?kitchen=2"
   tab.click("Undo")
   expect plain_address() == "/?kitchen=5"
+}
+
+test "a hint that the scouts can't give doesn't make a kitchen the one last played" {
+  set_time_limit(120s)
+  tab = open_kitchen("/?kitchen=7")
+  play(tab, ["eggs", "slugs", "sass", "sass", "snaps", "bunch", "aha", "forces", "pizzas"])
+  open_kitchen("/?kitchen=2").close()
+  tab.click("Hint")
+  apology = "The scouts can't find a way from here. Try undoing a word."
+  expect becomes_true(1s, () => tab.is_visible(apology))
+  expect plain_address() == "/?kitchen=2"
 }
 
 test "renaming the kitchen that's shown doesn't make it the one last played" {

@@ -3,7 +3,7 @@ import test_tabs { BrowserTab, css, role, wait }
 import ../building/link
 import ../building/samples { bare_floor, bare_floor_named }
 import ../lister { home_made, is_back_at_rename, open_rename, remove_at, rename_at, rename_newest }
-import ../maker { put, scout_and_play }
+import ../maker { close_builder, put, scout_and_play }
 import ../player {
   copied_address, is_in_kitchen, link_to, open_kitchen, play, played, reload, replace_stored,
   shows_cracker_at, take_hint, visit, wait_for_scouts,
@@ -151,8 +151,7 @@ test "a rename leaves the builder open, and its draft as it was" {
   rename_newest(tab, "Runway")
   tab.click("Close")
   expect tab.value("Name") == "Bare Floor" and tab.stored(:local, "draft") == before
-  tab.click("Close the builder")
-  wait_for_scouts(tab)
+  close_builder(tab)
   expect is_in(tab, "Runway", [])
 }
 

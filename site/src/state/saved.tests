@@ -1,7 +1,8 @@
 import json
-import test_tabs { css, role }
-import ../building/samples { bare_floor }
+import test_tabs { css, open_blank_tab, role }
+import ../building/samples { bare_floor, bare_floor_with, gapped_floor }
 import ../kitchens/puzzle { Number }
+import ../lister { home_made }
 import ../maker { put, scout_and_play }
 import ../player {
   get_home, link_to, open_kitchen, open_saved, play, played, reload, shows_cracker_at, visit,
@@ -36,11 +37,39 @@ test "a copy that differs by one pixel has a game of its own" {
   expect played(tab) == ["book"]
 }
 
+test "kitchens whose things were added in a different order have separate games" {
+  set_time_limit(120s)
+  gapped = gapped_floor(262, 338)
+  tab = open_kitchen(link_to(gapped))
+  play(tab, ["book"])
+  expect played(tab) == ["book"]
+  visit(tab, link_to(bare_floor_with(gapped.pieces.reversed())))
+  tab.click("Kitchens")
+  expect played(tab) == [] and home_made(tab) == ["Bare Floor", "Bare Floor"]
+}
+
 test "saved words that the rules refuse are dropped" {
   tab = open_saved(`{"last_played":1,"records":[[1,{"words":["so","sssssss","so"]}]]}`)
   expect played(tab) == ["so"]
   play(tab, ["it"])
   expect played(tab) == ["so", "it"]
+}
+
+test "when the storage is emptied, a numbered kitchen's game goes on, and a home-made one's ends" {
+  set_time_limit(120s)
+  (first, second) = (open_kitchen(), open_kitchen(link_to(bare_floor())))
+  play(first, ["chess"])
+  play(second, ["book"])
+  outside = open_blank_tab()
+  for key in first.stored_keys(:local) { outside.store(:local, key, none) }
+  expect played(first) == ["chess"] and played(second) == []
+  play(first, ["so"])
+  play(second, ["zoo"])
+  reload(first)
+  reload(second)
+  expect played(first) == ["chess", "so"] and played(second) == ["zoo"]
+  second.click("Kitchens")
+  expect home_made(second) == ["Bare Floor"]
 }
 
 test "the game goes on if the browser's storage is emptied, or full" {

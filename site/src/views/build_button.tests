@@ -1,8 +1,11 @@
 // When Build asks before it replaces the draft.
 import test_tabs { css, role, wait }
+import ../building/samples { bare_floor, bare_floor_named }
 import ../lister { home_made, remove_at, rename_at }
-import ../maker { center, is_offered, open_builder, scout_and_play, send_scouts }
-import ../player { copied_address, open_kitchen, visit, wait_for_scouts }
+import ../maker { center, close_builder, is_offered, open_builder, scout_and_play, send_scouts }
+import ../player {
+  choose_kitchen, copied_address, is_in_kitchen, link_to, open_kitchen, visit, wait_for_scouts,
+}
 
 with test_tabs
 
@@ -30,6 +33,21 @@ test "Build asks only before it replaces edits that haven't been played" {
   expect tab.value("Name") == "Around the Corner"
 }
 
+test "Back calls off Build's question, and leaves the draft as it was" {
+  set_time_limit(120s)
+  tab = open_builder()
+  tab.type("Name", "Mine")
+  close_builder(tab)
+  choose_kitchen(tab, 2)
+  tab.click("Build")
+  expect tab.is_visible("Replace your draft?")
+  tab.back()
+  expect is_in_kitchen(tab, 1) and not tab.is_visible("Replace your draft?")
+  tab.click("Build")
+  tab.click("Open my draft")
+  expect tab.value("Name") == "Mine"
+}
+
 test "the keys reach the picture, however the question about a draft was answered" {
   tab = open_builder()
   tab.type("Name", "Mine")
@@ -49,8 +67,7 @@ test "Build asks about a draft whose kitchen was left before it appeared" {
   tab.click("Play")
   expect tab.is_visible("The scouts are looking for a way through this home-made kitchen…")
   tab.back()
-  tab.click("Close the builder")
-  wait_for_scouts(tab)
+  close_builder(tab)
   tab.click("Build")
   expect tab.is_visible("Replace your draft?")
   tab.click("Open my draft")
@@ -61,6 +78,17 @@ test "Build asks about a draft whose kitchen was left before it appeared" {
   tab.click("Close")
   tab.click("Build")
   expect not tab.is_visible("Replace your draft?") and tab.value("Name") == "Mine"
+}
+
+test "Build doesn't ask about a draft that has been edited into a kitchen that's listed" {
+  set_time_limit(120s)
+  tab = open_kitchen(link_to(bare_floor()))
+  visit(tab, link_to(bare_floor_named("Twin")))
+  tab.click("Build")
+  tab.type("Name", "Bare Floor")
+  close_builder(tab)
+  tab.click("Build")
+  expect not tab.is_visible("Replace your draft?") and tab.value("Name") == "Twin"
 }
 
 test "a draft counts as played if its link was, in any tab" {

@@ -1,4 +1,4 @@
-import test_tabs { wait }
+import test_tabs { css, wait }
 import ../maker { center, choose, is_offered, news, open_builder, put, send_scouts, set, sides }
 import ../player { open_kitchen, play }
 
@@ -17,6 +17,30 @@ test "the copy has the cracker at its start, and shows each item's pixels" {
   expect sides(tab) == "395 350 505 586"
     and tab.value("Width") == "110"
     and tab.value("Height") == "236"
+}
+
+test "a second thing of a kind is numbered, in the list and in a reason, until the first goes" {
+  tab = open_builder()
+  tab.click("Add mug")
+  expect tab.texts(css(".chosen option"))
+    == ["Cracker", "Nest", "Cereal", "Mug", "Sponge", "Orange", "Jam", "Mug 2"]
+  put(tab, "Mug 2", 140, 250)
+  expect news(tab) == "The cracker can't start touching the mug 2."
+  choose(tab, "Mug")
+  tab.click("Remove")
+  expect tab.texts(css(".chosen option"))
+    == ["Cracker", "Nest", "Cereal", "Sponge", "Orange", "Jam", "Mug"]
+  expect news(tab) == "The cracker can't start touching the mug."
+}
+
+test "a side that's typed past the opposite one brings it along, as far as the skirting" {
+  tab = open_builder()
+  choose(tab, "Sponge")
+  set(tab, "Right", 100)
+  expect sides(tab) == "14 350 100 586"
+  choose(tab, "Cereal")
+  set(tab, "Top", 500)
+  expect sides(tab) == "370 500 530 586"
 }
 
 test "a sponge that closes the gap defeats the scouts, even if it grows while they're out" {

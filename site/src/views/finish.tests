@@ -1,9 +1,11 @@
 import test_tabs { BrowserTab, becomes_true, css, wait }
+import ../building/samples { bare_floor }
 import ../kitchens/published { published }
 import ../kitchens/puzzle { Number }
+import ../lister { home_made }
 import ../player {
-  color_at, get_home, open_kitchen, open_saved, play, played, saved_game, shows_cracker_at,
-  wait_for_scouts, way_home,
+  choose_kitchen, color_at, get_home, link_to, open_kitchen, open_saved, play, played, saved_game,
+  shows_cracker_at, take_hint, way_home,
 }
 
 with test_tabs
@@ -17,6 +19,35 @@ test "getting home is announced, and then the whole delivery is replayed" {
   expect tab.texts(css(".caption .pulling")) == ["C"] and tab.count(css(".cheer")) == 0
   wait(6s)
   expect tab.value("Replay position") == "340" and shows_cracker_at(tab, 740.0, 330.0)
+}
+
+test "a result says how to earn the next star, and Home-made shows the best of each game" {
+  set_time_limit(120s)
+  tab = open_kitchen(link_to(bare_floor()))
+  play(tab, ["so", "so", "book", "look", "hook"])
+  wait_for_result(tab)
+  expect tab.texts(css("#result strong, #result p"))
+    == ["Home in 5 words!", "The scouts took 1 fewer.", "Match the scouts for the third star."]
+
+  // Once the replay has ended, Play starts it again.
+  wait(6s)
+  expect tab.value("Replay position") == "160"
+  tab.click("Play")
+  expect tab.value("Replay position") == "0" and tab.is_visible("Pause")
+
+  tab.click("Start over")
+  tab.click("Take them back")
+  take_hint(tab)
+  tab.type("Your word", "")
+  play(tab, ["book", "look", "hook", "zoo"])
+  wait_for_result(tab)
+  expect tab.texts(css("#result strong, #result p")) == [
+    "Home in 4 words!",
+    "That's just as few as the scouts.",
+    "Get home without a hint for a second star.",
+  ]
+  tab.click("Kitchens")
+  expect home_made(tab) == ["Bare Floor 4 words"] and tab.count(css(".home-made .earned")) == 2
 }
 
 test "the word that would finish says so, and undoing it on the way calls off the party" {
@@ -138,12 +169,12 @@ fn show_result(number: Number, how: Arrival) -> BrowserTab {
     :behind_question => arrive_behind(tab, last, "Start over")
     :on_loading => {}
     :by_back => {
-      choose(tab, 2)
+      choose_kitchen(tab, 2)
       tab.back()
     }
     :by_chooser => {
-      choose(tab, 2)
-      choose(tab, (number - 1) % 8 + 1)
+      choose_kitchen(tab, 2)
+      choose_kitchen(tab, (number - 1) % 8 + 1)
     }
     :from_another_tab => tab.store(:local, "progress", won)
     :on_waking => {
@@ -167,12 +198,6 @@ fn arrive_behind(tab: BrowserTab, word: Str, button: Str) {
   expect tab.count(css("dialog")) == 1 and tab.count(css(".finish")) == 0
   wait(3s)
   tab.press("escape")
-}
-
-fn choose(tab: BrowserTab, place_in_round: Int) {
-  tab.click("Kitchens")
-  tab.click(css(".chooser a:nth-child({place_in_round})"))
-  wait_for_scouts(tab)
 }
 
 test "however a result comes, stray keys work nothing, and one Tab reaches its first control" {
