@@ -1,7 +1,7 @@
 import icons { Icon }
 import widgets/dialog
 import ./state/builder
-import ./state/draft
+import ./state/typing
 import ./state/game
 import ./state/saved
 import ./state/sound
@@ -18,8 +18,8 @@ with sound.Speaker = sound.WebAudio {}
 claim before saved.forget(_) { dialog.confirm returned true }
 
 // Nothing counts a draft as played until that very kitchen has been put under Home-made.
-claim before builder.note_played(plan) {
-  any saved.note_visit(id) returned _ { id is :home_made(listed) and listed == plan }
+claim before builder.note_played(blueprint) {
+  any saved.note_visit(id) returned _ { id is :home_made(listed) and listed == blueprint }
 }
 
 type Overlay = kitchens | help
@@ -72,5 +72,5 @@ fn type_anywhere(key: KeyEvent) {
   if game.current is none or game.has_arrived { return }
   if key.key.size != 1 or key.key[0] is not 'a'..='z' | 'A'..='Z' { return }
   key.prevent_default()
-  draft.add(key.key)
+  typing.add(key.key)
 }

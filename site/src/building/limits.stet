@@ -170,31 +170,36 @@ fn overlaps(wall: Wall, hole: Disc) -> Bool {
 // The square of a distance.
 fn squared(across: Int, down: Int) -> Int { across * across + down * down }
 
-pub spec fn is_built_from(kitchen: Kitchen, plan: Design) -> Bool {
-  kitchen.things == plan.pieces.map(it => it.thing()) + plans.skirting
-    and kitchen.start == plan.pose()
-    and kitchen.nest == plan.hole()
-    and kitchen.crew == plan.crew
+pub spec fn is_built_from(kitchen: Kitchen, blueprint: Design) -> Bool {
+  kitchen.things == blueprint.pieces.map(it => it.thing()) + plans.skirting
+    and kitchen.start == blueprint.pose()
+    and kitchen.nest == blueprint.hole()
+    and kitchen.crew == blueprint.crew
 }
 
-pub fn kitchen_of(plan: Blueprint) -> Kitchen {
-  claim is_built_from(result, plan)
+pub fn kitchen_of(blueprint: Blueprint) -> Kitchen {
+  claim is_built_from(result, blueprint)
   claim never panics
 
   // There's always a delivery to make.
   claim not result.is_home(result.start)
 
-  Kitchen { things: plan.things(), start: plan.pose(), nest: plan.hole(), crew: plan.crew }
+  Kitchen {
+    things: blueprint.things(),
+    start: blueprint.pose(),
+    nest: blueprint.hole(),
+    crew: blueprint.crew,
+  }
 }
 
-pub fn renamed(plan: Blueprint, name: Name) -> Blueprint {
-  claim result == Design { ..plan, name }
+pub fn renamed(blueprint: Blueprint, name: Name) -> Blueprint {
+  claim result == Design { ..blueprint, name }
   claim never panics
 
   // The scouts and the rules get the very same kitchen, so the same words make the same delivery.
-  claim kitchen_of(result) == kitchen_of(plan)
+  claim kitchen_of(result) == kitchen_of(blueprint)
 
-  Blueprint(Design { ..plan, name })
+  Blueprint(Design { ..blueprint, name })
 }
 
 // The items that are marked for a fault.

@@ -39,15 +39,19 @@ fn checksum(body: Str) -> Text {
 }
 
 // A friend gets exactly the kitchen that was built.
-pub proof fn gives_the_same_kitchen(plan: Blueprint) {
-  claim if code_of(plan) returns code { blueprint_in(code) returns opened and opened == plan }
+pub proof fn gives_the_same_kitchen(blueprint: Blueprint) {
+  claim if code_of(blueprint) returns code {
+    blueprint_in(code) returns opened and opened == blueprint
+  }
 }
 
 // A link that has lost any of its end opens no kitchen at all.
-pub proof fn refuses_a_short_link(plan: Blueprint, kept: Size) {
-  claim if code_of(plan) returns code and kept < code.size {
+pub proof fn refuses_a_short_link(blueprint: Blueprint, kept: Size) {
+  claim if code_of(blueprint) returns code and kept < code.size {
     blueprint_in(code.first_bytes(kept)) fails :damaged
   }
 
-  if code_of(plan) returns code and kept < code.size { prove not is_whole(code.first_bytes(kept)) }
+  if code_of(blueprint) returns code and kept < code.size {
+    prove not is_whole(code.first_bytes(kept))
+  }
 }

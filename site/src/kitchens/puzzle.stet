@@ -24,8 +24,8 @@ pub type Id = numbered(Number) | home_made(Blueprint)
 pub type Puzzle { pub readonly id: Id, pub readonly name: Text, pub readonly route: Delivery }
   claim @route.is_home()
   // In a home-made kitchen, those words were played in the very kitchen that was built.
-  claim if @id is :home_made(plan) {
-    limits.is_built_from(@route.kitchen, plan) and @name == plan.name
+  claim if @id is :home_made(blueprint) {
+    limits.is_built_from(@route.kitchen, blueprint) and @name == blueprint.name
   }
 
 pub fn Puzzle.kitchen(self) -> read Kitchen { @route.kitchen }
@@ -36,14 +36,14 @@ pub fn Puzzle.par(self) -> Size { @route.hauls.size }
 // The scouts' way still holds, so they needn't go again. One of the 64 keeps its name.
 pub fn Puzzle.rename(edit self, name: Name) {
   claim @route == old @route
-  claim if old @id is :home_made(plan) {
-    @id == :home_made(renamed(plan, name))
+  claim if old @id is :home_made(blueprint) {
+    @id == :home_made(renamed(blueprint, name))
   } else {
     self == old self
   }
 
-  :home_made(plan) = @id else return
-  @id = :home_made(renamed(plan, name))
+  :home_made(blueprint) = @id else return
+  @id = :home_made(renamed(blueprint, name))
   @name = name
 }
 
@@ -52,8 +52,8 @@ pub fn scout(id: Id) -> Puzzle? {
 
   match id {
     :numbered(number) => scout_numbered(number)
-    :home_made(plan) => {
-      Puzzle { id, name: plan.name, route: try search.finish(Delivery(kitchen_of(plan))) }
+    :home_made(blueprint) => {
+      Puzzle { id, name: blueprint.name, route: try search.finish(Delivery(kitchen_of(blueprint))) }
     }
   }
 }

@@ -31,21 +31,26 @@ pub fn keep(edit progress: Progress, number: Number, seen: Attempt, now: Attempt
 
 // The same, for a home-made kitchen. One that isn't on the shelf has been removed, so it counts as
 // having no words, and a tab that still shows them can't bring them back.
-pub fn keep_home_made(edit shelf: Shelf, plan: Blueprint, seen: Attempt, now: Attempt) -> Bool {
-  proved require seen.puzzle.id == :home_made(plan)
-  spec before = (old shelf).record_of(plan)
+pub fn keep_home_made(
+  edit shelf: Shelf,
+  blueprint: Blueprint,
+  seen: Attempt,
+  now: Attempt,
+) -> Bool {
+  proved require seen.puzzle.id == :home_made(blueprint)
+  spec before = (old shelf).record_of(blueprint)
 
   claim result == holds(before, seen)
   claim if not result { identical(shelf, old shelf) }
-  claim if result { follows(shelf.record_of(plan), before, now) }
-  claim if result { shelf.last_played() == some(plan) }
+  claim if result { follows(shelf.record_of(blueprint), before, now) }
+  claim if result { shelf.last_played() == some(blueprint) }
   claim every other: Blueprint {
-    other == plan or shelf.records.get(other) == (old shelf).records.get(other)
+    other == blueprint or shelf.records.get(other) == (old shelf).records.get(other)
   }
 
-  if newer_than(shelf.record_of(plan), seen) is not none { return false }
-  shelf.note_visit(plan)
-  note_move(edit shelf.records.get_or_insert(plan, Record {}), now)
+  if newer_than(shelf.record_of(blueprint), seen) is not none { return false }
+  shelf.note_visit(blueprint)
+  note_move(edit shelf.records.get_or_insert(blueprint, Record {}), now)
   true
 }
 

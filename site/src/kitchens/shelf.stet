@@ -16,72 +16,74 @@ pub type Refusal = gone | taken
 
 const recent_mark = "last"
 
-pub fn Shelf.record_of(self, plan: Blueprint) -> Record { @records.get(plan) else Record {} }
+pub fn Shelf.record_of(self, blueprint: Blueprint) -> Record {
+  @records.get(blueprint) else Record {}
+}
 
 pub fn Shelf.newest_first(self) -> List<Blueprint> { @records.keys().reversed() }
 
 // This is none if a numbered kitchen has been played since any of these.
 pub fn Shelf.last_played(self) -> Blueprint? { @recent.last() }
 
-pub fn Shelf.note_visit(edit self, plan: Blueprint) {
-  claim @records.has(plan) and @last_played() == some(plan)
-  claim @recent == (old @recent).filter(it => it != plan) + [plan]
+pub fn Shelf.note_visit(edit self, blueprint: Blueprint) {
+  claim @records.has(blueprint) and @last_played() == some(blueprint)
+  claim @recent == (old @recent).filter(it => it != blueprint) + [blueprint]
   claim every other: Blueprint { @record_of(other) == old @record_of(other) }
   claim every other: Blueprint {
-    other == plan or @records.has(other) == old @records.has(other)
+    other == blueprint or @records.has(other) == old @records.has(other)
   }
 
-  if not @records.has(plan) { @records[plan] = Record {} }
-  @recent.retain(it => it != plan)
-  @recent.push(plan)
+  if not @records.has(blueprint) { @records[blueprint] = Record {} }
+  @recent.retain(it => it != blueprint)
+  @recent.push(blueprint)
 }
 
-pub fn Shelf.remove(edit self, plan: Blueprint) {
-  claim not @records.has(plan) and @last_played() != some(plan)
+pub fn Shelf.remove(edit self, blueprint: Blueprint) {
+  claim not @records.has(blueprint) and @last_played() != some(blueprint)
 
   // The one that was played before it is next.
-  claim @recent == (old @recent).filter(it => it != plan)
+  claim @recent == (old @recent).filter(it => it != blueprint)
   claim every other: Blueprint {
-    other == plan or @records.get(other) == old @records.get(other)
+    other == blueprint or @records.get(other) == old @records.get(other)
   }
 
-  @records.retain((other, _) => other != plan)
-  @recent.retain(it => it != plan)
+  @records.retain((other, _) => other != blueprint)
+  @recent.retain(it => it != blueprint)
 }
 
-pub fn Shelf.rename(edit self, plan: Blueprint, name: Name) {
-  spec wanted = renamed(plan, name)
+pub fn Shelf.rename(edit self, blueprint: Blueprint, name: Name) {
+  spec wanted = renamed(blueprint, name)
   spec before = old @records
 
-  claim succeeds == (before.has(plan) and (name == plan.name or not before.has(wanted)))
-  claim if fails or name == plan.name { identical(self, old self) }
+  claim succeeds == (before.has(blueprint) and (name == blueprint.name or not before.has(wanted)))
+  claim if fails or name == blueprint.name { identical(self, old self) }
 
   // It's listed once, in the same place, and its words and stars go with it.
   claim if succeeds {
-    @records.keys() == before.keys().map(it => if it == plan { wanted } else { it })
+    @records.keys() == before.keys().map(it => if it == blueprint { wanted } else { it })
   }
 
-  claim if succeeds { @records.get(wanted) == before.get(plan) }
+  claim if succeeds { @records.get(wanted) == before.get(blueprint) }
   claim if succeeds {
     @last_played()
-      == if old @last_played() == some(plan) { some(wanted) } else { old @last_played() }
+      == if old @last_played() == some(blueprint) { some(wanted) } else { old @last_played() }
   }
 
   claim if succeeds {
-    @recent == (old @recent).map(it => if it == plan { wanted } else { it })
+    @recent == (old @recent).map(it => if it == blueprint { wanted } else { it })
   }
 
   // Nobody loses a game by it, and no other kitchen's changes.
   claim @records.values() == before.values()
-  claim every other, record in before { other == plan or @records.get(other) == record }
+  claim every other, record in before { other == blueprint or @records.get(other) == record }
 
-  if not @records.has(plan) { fail Refusal.gone }
-  if name == plan.name { return }
-  now = renamed(plan, name)
+  if not @records.has(blueprint) { fail Refusal.gone }
+  if name == blueprint.name { return }
+  now = renamed(blueprint, name)
   if @records.has(now) { fail Refusal.taken }
 
-  @records = with_key_replaced(@records, plan, now)
-  @recent = @recent.map(it => if it == plan { now } else { it })
+  @records = with_key_replaced(@records, blueprint, now)
+  @recent = @recent.map(it => if it == blueprint { now } else { it })
 }
 
 // A Map can't change a key where it stands, so this builds another in the same order.
@@ -113,8 +115,11 @@ fn with_key_replaced<K: Key + Copy>(records: Map<K, Record>, from: K, to: K) -> 
 // lost.
 pub fn to_saved(shelf: Shelf) -> Text {
   var text = ""
-  for plan, record in shelf.records { text.add("{link.code_of(plan)} {json.encode(record)}\n\n") }
-  for plan in shelf.recent { text.add("{recent_mark} {link.code_of(plan)}\n\n") }
+  for blueprint, record in shelf.records {
+    text.add("{link.code_of(blueprint)} {json.encode(record)}\n\n")
+  }
+
+  for blueprint in shelf.recent { text.add("{recent_mark} {link.code_of(blueprint)}\n\n") }
   text
 }
 
@@ -124,9 +129,9 @@ pub fn from_saved(text: Str) -> Shelf? {
   for line in text.lines() {
     (first, some(rest)) = line.cut(' ') else continue
     if first == recent_mark {
-      if readable(rest) is some(plan) { recent.push(plan) }
-    } else if readable(first) is some(plan) {
-      entries.push((plan, json.try_decode<Record>(rest) else Record {}))
+      if readable(rest) is some(blueprint) { recent.push(blueprint) }
+    } else if readable(first) is some(blueprint) {
+      entries.push((blueprint, json.try_decode<Record>(rest) else Record {}))
     }
   }
 

@@ -25,11 +25,11 @@ pub fn named() -> Place? {
 pub fn of(id: Id) -> Href {
   match id {
     :numbered(number) => "?kitchen={number}"
-    :home_made(plan) => "?m={link.code_of(plan)}"
+    :home_made(blueprint) => "?m={link.code_of(blueprint)}"
   }
 }
 
 // The whole link, to send to a friend.
-pub fn whole_link(plan: Blueprint) -> Text {
-  "{window.origin}{router.url.cut('?').0.cut('#').0}{of(:home_made(plan))}"
+pub fn whole_link(blueprint: Blueprint) -> Text {
+  "{window.origin}{router.url.cut('?').0.cut('#').0}{of(:home_made(blueprint))}"
 }

@@ -128,7 +128,7 @@ fn change(make: fn(edit Design)) {
   end_any()
 }
 
-pub fn rename(name: Str) {
+pub fn type_name(name: Str) {
   go_on(:naming, it => {
     it.name = name
     none

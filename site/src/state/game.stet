@@ -6,7 +6,7 @@ import ../kitchens/attempt { Attempt }
 import ../kitchens/puzzle { Id, scout }
 import ./address { Place }
 import ./builder
-import ./draft
+import ./typing
 import ./playback
 import ./saved
 
@@ -49,7 +49,7 @@ task open_kitchen {
   @stage = :scouting
   playback.clear()
   leave_replay()
-  draft.set("")
+  typing.set("")
   :kitchen(wanted) = @place else return
 
   // If the browser can't start a worker, the page waits for the scouts itself.
@@ -64,7 +64,7 @@ task open_kitchen {
   saved.note_visit(wanted)
 
   // If the list couldn't be saved, the draft is still the only lasting copy.
-  if wanted is :home_made(plan) and saved.is_shelf_saved { builder.note_played(plan) }
+  if wanted is :home_made(blueprint) and saved.is_shelf_saved { builder.note_played(blueprint) }
 }
 
 // Choosing the kitchen that's already shown leaves the address alone, but counts as opening it.
@@ -73,17 +73,17 @@ pub fn note_chosen(id: Id) {
 }
 
 // The address can't go on naming a kitchen that's been removed, or a reload would bring it back.
-pub fn remove(plan: Blueprint) {
-  saved.forget(plan)
-  if @place == :kitchen(:home_made(plan)) { router.replace(address.of(saved.last_played())) }
+pub fn remove(blueprint: Blueprint) {
+  saved.forget(blueprint)
+  if @place == :kitchen(:home_made(blueprint)) { router.replace(address.of(saved.last_played())) }
 }
 
-pub fn rename(plan: Blueprint, name: Name) {
-  if name == plan.name { return }
-  saved.rename(plan, name)
-  if @place == :kitchen(:home_made(plan)) {
+pub fn rename(blueprint: Blueprint, name: Name) {
+  if name == blueprint.name { return }
+  saved.rename(blueprint, name)
+  if @place == :kitchen(:home_made(blueprint)) {
     if edit @stage is :ready(game) { game.rename(name) }
-    router.replace(address.of(:home_made(renamed(plan, name))))
+    router.replace(address.of(:home_made(renamed(blueprint, name))))
   }
 
   // This tab may have slept through some moves, or be showing the name that's just been given back.
@@ -107,7 +107,7 @@ pub fn play(word: Str) -> Bool { change(it => it.play(word)) }
 pub fn undo() { _ = change(it => it.undo()) }
 
 pub fn start_over() {
-  draft.set("")
+  typing.set("")
   _ = change(it => it.start_over())
 }
 
@@ -147,7 +147,7 @@ action celebrate() {
 // The field goes, so its letters have to go too, or their outline would stay over the replay.
 fn arrive() {
   @has_arrived = true
-  draft.set("")
+  typing.set("")
 }
 
 // Each of the replay's controls ends the cheering, so that it doesn't take the replay over later.

@@ -2,7 +2,7 @@
 import worker
 import ../rules/delivery { Delivery }
 import ../scouts/search
-import ./draft
+import ./typing
 import ./game
 
 // A way home. Its first `from` words are the player's, and only the rest are the scouts'.
@@ -25,14 +25,14 @@ pub action ask() {
   var word = next_word(Advice { route: current.puzzle.route, from: 0 }, asked)
   if @advice is some(earlier) { word = next_word(earlier, asked) else word }
   if word is none {
-    (typed, visit) = (draft.typed, game.visit)
+    (typed, visit) = (typing.typed, game.visit)
     way = await worker.run(() => search.advise(asked)) else search.advise(asked)
     @advice = way.map(route => Advice { route, from: asked.hauls.size })
 
     // The player may have gone on while the scouts were looking, even to a kitchen that differs
     // only in its name.
     if game.visit != visit { return }
-    if game.current?.delivery != some(asked) or draft.typed != typed { return }
+    if game.current?.delivery != some(asked) or typing.typed != typed { return }
     if @advice is some(fresh) { word = next_word(fresh, asked) }
   }
 
@@ -41,7 +41,7 @@ pub action ask() {
 
 fn offer(word: Str) {
   if not game.note_hint() { return }
-  draft.set(word)
+  typing.set(word)
   Window.focus("word")
 }
 

@@ -9,10 +9,10 @@ import ../kitchens/saving
 import ../kitchens/shelf { Shelf }
 import ./game
 
-live slot =
+live progress_slot =
   storage.slot("progress", Progress {}, from_text: from_saved, on.outside_change: game.catch_up())
 
-live home_made = storage.slot(
+live shelf_slot = storage.slot(
   "home_made",
   Shelf {},
   from_text: shelf.from_saved,
@@ -20,58 +20,64 @@ live home_made = storage.slot(
   on.outside_change: game.catch_up(),
 )
 
-pub live home_made_kitchens: List<Blueprint> = @home_made.value.newest_first()
-pub live is_shelf_saved = not @home_made.has_failed
+pub live home_made_kitchens: List<Blueprint> = @shelf_slot.value.newest_first()
+pub live is_shelf_saved = not @shelf_slot.has_failed
 
 pub fn record_of(id: Id) -> Record {
   match id {
-    :numbered(number) => @slot.value.record_of(number)
-    :home_made(plan) => @home_made.value.record_of(plan)
+    :numbered(number) => @progress_slot.value.record_of(number)
+    :home_made(blueprint) => @shelf_slot.value.record_of(blueprint)
   }
 }
 
 pub fn last_played() -> Id {
-  if @home_made.value.last_played() is some(plan) { return :home_made(plan) }
-  :numbered(@slot.value.last_played)
+  if @shelf_slot.value.last_played() is some(blueprint) { return :home_made(blueprint) }
+  :numbered(@progress_slot.value.last_played)
 }
 
 pub fn note_visit(id: Id) {
   match id {
     :numbered(number) => {
-      @slot.change(it => it.last_played = number)
+      @progress_slot.change(it => it.last_played = number)
       put_numbered_first()
     }
-    :home_made(plan) => @home_made.change(it => it.note_visit(plan))
+    :home_made(blueprint) => @shelf_slot.change(it => it.note_visit(blueprint))
   }
 }
 
 // The numbered kitchen last played counts only while the shelf has no later one.
 fn put_numbered_first() {
-  @home_made.read_again()
-  if not @home_made.value.recent.is_empty() { @home_made.change(it => it.recent.clear()) }
+  @shelf_slot.read_again()
+  if not @shelf_slot.value.recent.is_empty() { @shelf_slot.change(it => it.recent.clear()) }
 }
 
-pub fn forget(plan: Blueprint) {
-  @home_made.change(it => it.remove(plan))
+pub fn forget(blueprint: Blueprint) {
+  @shelf_slot.change(it => it.remove(blueprint))
 
   // A numbered kitchen may take its place, and this tab may have slept while one was played.
-  @slot.read_again()
+  @progress_slot.read_again()
 }
 
-pub fn rename(plan: Blueprint, name: Name) { @home_made.change(it => it.rename(plan, name)) }
+pub fn rename(blueprint: Blueprint, name: Name) {
+  @shelf_slot.change(it => it.rename(blueprint, name))
+}
 
 pub fn newer_than(seen: Attempt) -> Attempt? {
-  if seen.puzzle.id is :numbered(number) and not @slot.value.records.has(number) { return none }
+  if seen.puzzle.id is :numbered(number) and not @progress_slot.value.records.has(number) {
+    return none
+  }
+
   saving.newer_than(record_of(seen.puzzle.id), seen)
 }
 
 pub fn keep(seen: Attempt, now: Attempt) -> Bool {
   match seen.puzzle.id {
     :numbered(number) => {
-      is_kept = @slot.change(it => saving.keep(edit it, number, seen, now))
+      is_kept = @progress_slot.change(it => saving.keep(edit it, number, seen, now))
       if is_kept { put_numbered_first() }
       is_kept
     }
-    :home_made(plan) => @home_made.change(it => saving.keep_home_made(edit it, plan, seen, now))
+    :home_made(blueprint) =>
+      @shelf_slot.change(it => saving.keep_home_made(edit it, blueprint, seen, now))
   }
 }

@@ -61,9 +61,11 @@ pub view Chooser(on.close) {
 }
 
 // Each picture takes time and memory, so these too are shown a few at a time.
+const home_made_page_size = 8
+
 view HomeMade(on.choose) {
   var wanted_page = 0
-  live pages = saved.home_made_kitchens.chunks(plans.all.size).list()
+  live pages = saved.home_made_kitchens.chunks(home_made_page_size).list()
 
   // The last page goes when its last kitchen is removed.
   live page = min(@wanted_page, @pages.size - 1)
@@ -73,14 +75,14 @@ view HomeMade(on.choose) {
 
   // The page may be turned, or another tab may rename or remove that kitchen.
   task drop_unseen_field {
-    run while @renaming is some(plan) and not (@pages.get(@page)?.has(plan) else false)
+    run while @renaming is some(blueprint) and not (@pages.get(@page)?.has(blueprint) else false)
 
     @renaming = none
   }
 
-  fn close_field(plan: Blueprint) {
+  fn close_field(blueprint: Blueprint) {
     @renaming = none
-    Window.focus(rename_id(plan))
+    Window.focus(rename_id(blueprint))
   }
 
   <section class="home-made" aria-label="Home-made" tabindex="-1">
@@ -107,34 +109,34 @@ view HomeMade(on.choose) {
     </header>
     if @pages.get(@page) is some(shown) {
       <ul>
-        for plan in shown key plan {
+        for blueprint in shown key blueprint {
           <li>
             <Choice
-              id={:home_made(plan)}
-              title={plan.name}
-              things={plan.things()}
-              nest={plan.hole()}
+              id={:home_made(blueprint)}
+              title={blueprint.name}
+              things={blueprint.things()}
+              nest={blueprint.hole()}
               on.choose={on.choose()}
             />
-            if @renaming == some(plan) {
-              <RenameForm plan={plan} on.close={close_field(value)}/>
+            if @renaming == some(blueprint) {
+              <RenameForm blueprint={blueprint} on.close={close_field(value)}/>
             } else {
               <div class="actions">
                 <button
-                  id={rename_id(plan)}
+                  id={rename_id(blueprint)}
                   class="ghost small"
-                  aria-label="Rename {plan.name}"
-                  on.click={@renaming = plan}
+                  aria-label="Rename {blueprint.name}"
+                  on.click={@renaming = blueprint}
                 >
                   <Icon name={icons.pencil}/>"Rename"
                 </button>
                 <button
                   class="ghost small"
-                  aria-label="Remove {plan.name}"
+                  aria-label="Remove {blueprint.name}"
                   on.click={
                     // An open field would take the Escape that's meant for the question.
                     @renaming = none
-                    await remove(plan)
+                    await remove(blueprint)
                   }
                 >
                   <Icon name={icons.trash_2}/>"Remove"
@@ -151,17 +153,17 @@ view HomeMade(on.choose) {
 }
 
 // Two kitchens can have the same name, and a place in the list can change.
-fn rename_id(plan: Blueprint) -> HtmlName { "rename-{link.code_of(plan)}" }
+fn rename_id(blueprint: Blueprint) -> HtmlName { "rename-{link.code_of(blueprint)}" }
 
-fn remove(plan: Blueprint) {
+fn remove(blueprint: Blueprint) {
   is_sure = await dialog.confirm(
-    "Remove “{plan.name}”?",
+    "Remove “{blueprint.name}”?",
     detail: "Its words and stars will be forgotten too. Only its link can bring the kitchen back.",
     accept: "Remove it",
     is_destructive: true,
   )
 
-  if is_sure { game.remove(plan) }
+  if is_sure { game.remove(blueprint) }
 }
 
 view Choice(id: Id, title: Str, things: List<Thing>, nest: Disc, on.choose) {

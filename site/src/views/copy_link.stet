@@ -5,13 +5,13 @@ import ../state/address
 
 type Outcome = untried | copied | refused(link: Text)
 
-pub view CopyLink(plan: Blueprint, is_primary: Bool = false) {
+pub view CopyLink(blueprint: Blueprint, is_primary: Bool = false) {
   var outcome = Outcome.untried
 
   action copy_link() {
     restart if running
 
-    link = address.whole_link(plan)
+    link = address.whole_link(blueprint)
     if not await Clipboard.write(link) {
       @outcome = :refused(link)
       return

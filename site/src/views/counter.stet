@@ -10,7 +10,7 @@ import ../rules/cracker { Disc }
 import ../rules/geometry { Pose, pixel }
 import ../rules/kitchen { Kitchen }
 import ../rules/tug { step_length, steps_in_tug }
-import ../state/draft
+import ../state/typing
 import ../state/game
 import ../state/playback
 import ./tiles { Tiles }
@@ -24,11 +24,11 @@ pub view Counter(kitchen: Kitchen) {
   var resets = 0
 
   task paint_action {
-    restart on @pen, @resets, playback.frame, playback.reel, draft.preview
+    restart on @pen, @resets, playback.frame, playback.reel, typing.preview
 
-    if (@pen, playback.reel, playback.frame, draft.preview)
+    if (@pen, playback.reel, playback.frame, typing.preview)
         is (some(ready), some(reel), some(frame), some(preview)) {
-      action.paint(ready, action.Scene { reel, frame, preview, is_playable: draft.is_playable })
+      action.paint(ready, action.Scene { reel, frame, preview, is_playable: typing.is_playable })
     }
   }
 

@@ -2,15 +2,15 @@
 import icons { Icon }
 import ../rules/delivery { Delivery }
 import ../rules/haul { Haul }
-import ../state/draft
+import ../state/typing
 import ../state/game
 import ../words/words
 import ./tiles { Tiles }
 
 pub view Entry(delivery: Delivery) {
-  preview = draft.preview else return
+  preview = typing.preview else return
 
-  <form class="entry" class.refused={draft.was_refused} on.submit={draft.submit()}>
+  <form class="entry" class.refused={typing.was_refused} on.submit={typing.submit()}>
     <input
       id="word"
       aria-label="Your word"
@@ -20,11 +20,11 @@ pub view Entry(delivery: Delivery) {
       autocomplete="off"
       autocapitalize="none"
       spellcheck="false"
-      value={draft.typed}
-      on.input={draft.set(value)}
-      on.keydown.escape={draft.set("")}
+      value={typing.typed}
+      on.input={typing.set(value)}
+      on.keydown.escape={typing.set("")}
     />
-    <button class.primary={draft.is_playable}>"Pull" <Icon name={icons.corner_down_left}/></button>
+    <button class.primary={typing.is_playable}>"Pull" <Icon name={icons.corner_down_left}/></button>
     <div class="forecast">
       if not preview.letters.is_empty() { <Tiles kitchen={delivery.kitchen} hauled={preview}/> }
       <p id="verdict" role="status">
@@ -35,7 +35,7 @@ pub view Entry(delivery: Delivery) {
           <b>"chess"</b>
           ". The C ant tugs once, the S ant tugs twice, and the other letters do nothing."
         } else {
-          {verdict(delivery, preview, draft.was_refused)}
+          {verdict(delivery, preview, typing.was_refused)}
         }
       </p>
     </div>

@@ -37,7 +37,9 @@ pub view Finish(current: Attempt) {
         "Next kitchen" <Icon name={icons.arrow_right}/>
       </a>
     }
-    if current.puzzle.id is :home_made(plan) { <CopyLink plan={plan} is_primary key={plan}/> }
+    if current.puzzle.id is :home_made(blueprint) {
+      <CopyLink blueprint={blueprint} is_primary key={blueprint}/>
+    }
     <div class="segmented" role="group" aria-label="Whose delivery to replay">
       <button aria-pressed={game.replayed == :player} on.click={game.replay(:player)}>
         "Your delivery"

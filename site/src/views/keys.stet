@@ -4,7 +4,7 @@ import ../picture/load { capital, color_of }
 import ../rules/geometry { full_turn }
 import ../rules/kitchen { Kitchen }
 import ../rules/tug { Tug, tug }
-import ../state/draft
+import ../state/typing
 
 const compass: List<Text> = [
   "right", "down and right", "down", "down and left", "left", "up and left", "up", "up and right",
@@ -12,7 +12,7 @@ const compass: List<Text> = [
 
 pub view Keys(kitchen: Kitchen) {
   // The ants turn with the cracker, so this allows for the letters that have been typed.
-  live from = draft.preview?.end else kitchen.start
+  live from = typing.preview?.end else kitchen.start
 
   <div class="keys" role="group" aria-label="The ants">
     for member in kitchen.crew key member.letter {
@@ -28,7 +28,7 @@ view Key(next: Tug, color: Literal) {
     class.blocked={next.steps == 0}
     aria-label={describe(next)}
     title={describe(next)}
-    on.click={draft.add("{Char(next.ant.letter)}")}
+    on.click={typing.add("{Char(next.ant.letter)}")}
   >
     <span class="tile worn" style.background-color={color}>{capital(next.ant.letter)}</span>
     <span class="way" style.rotate="{in_degrees(next.ant.heading(next.from.angle))}deg">

@@ -8,14 +8,14 @@ const taken =
   "You already have this very kitchen under that name. Choose another, or remove that one first."
 
 // `on.close` sends the kitchen as it then is.
-pub view RenameForm(plan: Blueprint, on.close: Blueprint) {
-  var typed = plan.name
+pub view RenameForm(blueprint: Blueprint, on.close: Blueprint) {
+  var typed = blueprint.name
   var refusal: Text? = none
 
   // Escape would otherwise close Kitchens, wherever in it the focus is.
   task cancel_on_escape {
     await Window.wait_for_key("Escape")
-    on.close(plan)
+    on.close(blueprint)
   }
 
   // The focus alone would leave the reason and the buttons below the dialog's edge.
@@ -26,17 +26,18 @@ pub view RenameForm(plan: Blueprint, on.close: Blueprint) {
   }
 
   fn save() {
-    name = Name.of(@typed) else return refuse(wording.reason(limits.name_faults(@typed)[0], plan))
-    game.rename(plan, name) catch problem {
+    name =
+      Name.of(@typed) else return refuse(wording.reason(limits.name_faults(@typed)[0], blueprint))
+    game.rename(blueprint, name) catch problem {
       match problem {
         :taken => refuse(taken)
-        :gone => on.close(plan)
+        :gone => on.close(blueprint)
       }
 
       return
     }
 
-    on.close(limits.renamed(plan, name))
+    on.close(limits.renamed(blueprint, name))
   }
 
   fn refuse(reason: Str) {
@@ -64,6 +65,6 @@ pub view RenameForm(plan: Blueprint, on.close: Blueprint) {
       if @refusal is some(reason) { {reason} }
     </p>
     <button class="primary small">"Save"</button>
-    <button class="small" type="button" on.click={on.close(plan)}>"Cancel"</button>
+    <button class="small" type="button" on.click={on.close(blueprint)}>"Cancel"</button>
   </form>
 }

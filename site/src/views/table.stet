@@ -3,7 +3,7 @@ import icons { Icon }
 import widgets/dialog
 import ../kitchens/attempt { Attempt }
 import ../rules/delivery { Delivery }
-import ../state/draft
+import ../state/typing
 import ../state/game
 import ../state/hints
 import ./counter { Counter }
@@ -66,7 +66,7 @@ pub view Table(current: Attempt) {
 // If a word is waiting, the page says that Enter will play it, so the focus can't stay on Undo.
 fn undo() {
   game.undo()
-  if not draft.letters.is_empty() { Window.focus("word") }
+  if not typing.letters.is_empty() { Window.focus("word") }
 }
 
 fn start_over(delivery: Delivery) {

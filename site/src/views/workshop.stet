@@ -47,7 +47,7 @@ pub view Workshop(design: Design) {
           autocomplete="off"
           aria-invalid={builder.faults.any(it => it is :unnamed | :long_name)}
           value={design.name}
-          on.input={builder.rename(value)}
+          on.input={builder.type_name(value)}
           on.blur={builder.end(:naming)}
         />
       </label>
@@ -98,12 +98,12 @@ view Trial(design: Design) {
         </ul>
       }
     </div>
-    if trial.news is :got_home(plan, _) {
+    if trial.news is :got_home(blueprint, _) {
       <div class="tools offers">
-        <a class="button primary" href={address.of(:home_made(plan))}>
+        <a class="button primary" href={address.of(:home_made(blueprint))}>
           <Icon name={icons.play}/>"Play"
         </a>
-        <CopyLink plan={plan}/>
+        <CopyLink blueprint={blueprint}/>
       </div>
     }
   </footer>
