@@ -6,8 +6,36 @@ import ./progress { Progress, Record }
 import ./puzzle { Number }
 import ./shelf { Shelf }
 
-// Saves a move, which took the player from `seen` to `now`. Returns whether it was saved.
-pub fn keep(edit progress: Progress, number: Number, seen: Attempt, now: Attempt) -> Bool {
+// The game that's saved for this kitchen, if another tab has made it a different game from `seen`.
+pub fn newer_than(found: Record?, seen: Attempt) -> Attempt? {
+  claim if result is some(newer) { holds(found else Record {}, newer) }
+
+  // None of the 64 can be removed. If one has no record, it's new or the storage has been emptied,
+  // and the game that's shown goes on. A home-made kitchen that has none may have been removed or
+  // renamed. It counts as having no words, so that a tab that still shows them can't bring them
+  // back.
+  if found is none and seen.puzzle.id is :numbered(_) { return none }
+  record = found else Record {}
+
+  kept = Attempt.resume(seen.puzzle, record.words, record.had_hint)
+  if kept.delivery == seen.delivery and kept.had_hint == seen.had_hint { none } else { kept }
+}
+
+// A kitchen's record after a move from `seen` to `now`, or none if the move mustn't be saved.
+fn after_move(found: Record?, seen: Attempt, now: Attempt) -> Record? {
+  claim (result is none) == (newer_than(found, seen) is not none)
+  claim if result is some(after) { follows(after, found else Record {}, now) }
+
+  if newer_than(found, seen) is not none { return none }
+  var record = found else Record {}
+  record.words = now.delivery.words()
+  record.had_hint = now.had_hint
+  if now.delivery.is_home() { record.note_arrival(record.words.size, now.stars()) }
+  record
+}
+
+// Saves a move in one of the 64. Returns whether it was saved.
+pub fn keep_numbered(edit progress: Progress, number: Number, seen: Attempt, now: Attempt) -> Bool {
   proved require seen.puzzle.id == :numbered(number)
   spec before = (old progress).record_of(number)
 
@@ -20,17 +48,13 @@ pub fn keep(edit progress: Progress, number: Number, seen: Attempt, now: Attempt
     other == number or progress.records.get(other) == (old progress).records.get(other)
   }
 
-  if progress.records.get(number) is some(record) and newer_than(record, seen) is not none {
-    return false
-  }
-
-  note_move(edit progress.records.get_or_insert(number, Record {}), now)
+  record = after_move(progress.records.get(number), seen, now) else return false
+  progress.records[number] = record
   progress.last_played = number
   true
 }
 
-// The same, for a home-made kitchen. One that isn't on the shelf has been removed, so it counts as
-// having no words, and a tab that still shows them can't bring them back.
+// The same, for a home-made kitchen.
 pub fn keep_home_made(
   edit shelf: Shelf,
   blueprint: Blueprint,
@@ -48,18 +72,10 @@ pub fn keep_home_made(
     other == blueprint or shelf.records.get(other) == (old shelf).records.get(other)
   }
 
-  if newer_than(shelf.record_of(blueprint), seen) is not none { return false }
+  record = after_move(shelf.records.get(blueprint), seen, now) else return false
+  shelf.records[blueprint] = record
   shelf.note_visit(blueprint)
-  note_move(edit shelf.records.get_or_insert(blueprint, Record {}), now)
   true
-}
-
-fn note_move(edit record: Record, now: Attempt) {
-  claim follows(record, old record, now)
-
-  record.words = now.delivery.words()
-  record.had_hint = now.had_hint
-  if now.delivery.is_home() { record.note_arrival(record.words.size, now.stars()) }
 }
 
 // The record has this game. Its best result changes only by getting home, and then to the better of
@@ -74,14 +90,6 @@ spec fn follows(record: Record, before: Record, now: Attempt) -> Bool {
     } else {
       record.stars == before.stars and record.fewest_words == before.fewest_words
     }
-}
-
-// The game that the kitchen's record has, if another tab has made it a different game.
-pub fn newer_than(record: Record, seen: Attempt) -> Attempt? {
-  claim if result is some(newer) { holds(record, newer) }
-
-  kept = Attempt.resume(seen.puzzle, record.words, record.had_hint)
-  if kept.delivery == seen.delivery and kept.had_hint == seen.had_hint { none } else { kept }
 }
 
 // Whether opening the record would give this very game.

@@ -23,10 +23,12 @@ live shelf_slot = storage.slot(
 pub live home_made_kitchens: List<Blueprint> = @shelf_slot.value.newest_first()
 pub live is_shelf_saved = not @shelf_slot.has_failed
 
-pub fn record_of(id: Id) -> Record {
+pub fn record_of(id: Id) -> Record { find_record(id) else Record {} }
+
+fn find_record(id: Id) -> Record? {
   match id {
-    :numbered(number) => @progress_slot.value.record_of(number)
-    :home_made(blueprint) => @shelf_slot.value.record_of(blueprint)
+    :numbered(number) => @progress_slot.value.records.get(number)
+    :home_made(blueprint) => @shelf_slot.value.records.get(blueprint)
   }
 }
 
@@ -63,17 +65,13 @@ pub fn rename(blueprint: Blueprint, name: Name) {
 }
 
 pub fn newer_than(seen: Attempt) -> Attempt? {
-  if seen.puzzle.id is :numbered(number) and not @progress_slot.value.records.has(number) {
-    return none
-  }
-
-  saving.newer_than(record_of(seen.puzzle.id), seen)
+  saving.newer_than(find_record(seen.puzzle.id), seen)
 }
 
 pub fn keep(seen: Attempt, now: Attempt) -> Bool {
   match seen.puzzle.id {
     :numbered(number) => {
-      is_kept = @progress_slot.change(it => saving.keep(edit it, number, seen, now))
+      is_kept = @progress_slot.change(it => saving.keep_numbered(edit it, number, seen, now))
       if is_kept { put_numbered_first() }
       is_kept
     }
