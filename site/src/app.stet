@@ -19,7 +19,7 @@ claim before saved.forget(_) { dialog.confirm returned true }
 
 // Nothing counts a draft as played until that very kitchen has been put under Home-made.
 claim before builder.note_played(blueprint) {
-  any saved.note_visit(id) returned _ { id is :home_made(listed) and listed == blueprint }
+  any saved.note_opened(id) returned _ { id is :home_made(listed) and listed == blueprint }
 }
 
 type Overlay = kitchens | help

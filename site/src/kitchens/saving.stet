@@ -2,6 +2,7 @@
 import ../building/limits { Blueprint }
 import ../rules/delivery { Delivery }
 import ./attempt { Attempt }
+import ./last_played
 import ./progress { Progress, Record }
 import ./puzzle { Number }
 import ./shelf { Shelf }
@@ -50,7 +51,7 @@ pub fn keep_numbered(edit progress: Progress, number: Number, seen: Attempt, now
 
   record = after_move(progress.records.get(number), seen, now) else return false
   progress.records[number] = record
-  progress.last_played = number
+  last_played.note_numbered(edit progress, number)
   true
 }
 
@@ -67,15 +68,28 @@ pub fn keep_home_made(
   claim result == holds(before, seen)
   claim if not result { identical(shelf, old shelf) }
   claim if result { follows(shelf.record_of(blueprint), before, now) }
-  claim if result { shelf.last_played() == some(blueprint) }
+  claim if result { shelf.recent.last() == some(blueprint) }
   claim every other: Blueprint {
     other == blueprint or shelf.records.get(other) == (old shelf).records.get(other)
   }
 
   record = after_move(shelf.records.get(blueprint), seen, now) else return false
   shelf.records[blueprint] = record
-  shelf.note_visit(blueprint)
+  last_played.note_home_made(edit shelf, blueprint)
   true
+}
+
+// Opening a home-made kitchen lists it, if it's new, and counts as playing it.
+pub fn list_as_played(edit shelf: Shelf, blueprint: Blueprint) {
+  claim shelf.records.has(blueprint) and shelf.recent.last() == some(blueprint)
+  claim shelf.recent == (old shelf.recent).filter(it => it != blueprint) + [blueprint]
+  claim every other: Blueprint { shelf.record_of(other) == (old shelf).record_of(other) }
+  claim every other: Blueprint {
+    other == blueprint or shelf.records.has(other) == (old shelf).records.has(other)
+  }
+
+  if not shelf.records.has(blueprint) { shelf.records[blueprint] = Record {} }
+  last_played.note_home_made(edit shelf, blueprint)
 }
 
 // The record has this game. Its best result changes only by getting home, and then to the better of

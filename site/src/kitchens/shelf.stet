@@ -4,9 +4,8 @@ import ../building/limits { Blueprint, Name, renamed }
 import ../building/link
 import ./progress { Record, by_kitchen }
 
-// The records are in the order that their kitchens were first played. `recent` has those that have
-// been played since any numbered kitchen was, with the latest last. No earlier one can come to be
-// the kitchen last played, since a numbered one is never removed.
+// The records are in the order that their kitchens were first played. last_played.stet says what
+// `recent` means, and here it only follows a removal or a rename.
 pub data Shelf { records: Map<Blueprint, Record> = Map(), recent: List<Blueprint> = [] }
 Shelf is Json
 
@@ -22,24 +21,8 @@ pub fn Shelf.record_of(self, blueprint: Blueprint) -> Record {
 
 pub fn Shelf.newest_first(self) -> List<Blueprint> { @records.keys().reversed() }
 
-// This is none if a numbered kitchen has been played since any of these.
-pub fn Shelf.last_played(self) -> Blueprint? { @recent.last() }
-
-pub fn Shelf.note_visit(edit self, blueprint: Blueprint) {
-  claim @records.has(blueprint) and @last_played() == some(blueprint)
-  claim @recent == (old @recent).filter(it => it != blueprint) + [blueprint]
-  claim every other: Blueprint { @record_of(other) == old @record_of(other) }
-  claim every other: Blueprint {
-    other == blueprint or @records.has(other) == old @records.has(other)
-  }
-
-  if not @records.has(blueprint) { @records[blueprint] = Record {} }
-  @recent.retain(it => it != blueprint)
-  @recent.push(blueprint)
-}
-
 pub fn Shelf.remove(edit self, blueprint: Blueprint) {
-  claim not @records.has(blueprint) and @last_played() != some(blueprint)
+  claim not @records.has(blueprint) and @recent.last() != some(blueprint)
 
   // The one that was played before it is next.
   claim @recent == (old @recent).filter(it => it != blueprint)
@@ -65,8 +48,8 @@ pub fn Shelf.rename(edit self, blueprint: Blueprint, name: Name) {
 
   claim if succeeds { @records.get(wanted) == before.get(blueprint) }
   claim if succeeds {
-    @last_played()
-      == if old @last_played() == some(blueprint) { some(wanted) } else { old @last_played() }
+    @recent.last()
+      == if old @recent.last() == some(blueprint) { some(wanted) } else { old @recent.last() }
   }
 
   claim if succeeds {

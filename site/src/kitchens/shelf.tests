@@ -1,11 +1,12 @@
 import ../building/samples { bare_floor_code, bare_floor_named }
+import ./saving { list_as_played }
 
 fn named(name: Str) -> Blueprint { Blueprint(bare_floor_named(name)) }
 
 fn shelf_of(records: [Record]) -> Shelf {
   var shelf = Shelf {}
   for i, record in records {
-    shelf.note_visit(named("Floor {i}"))
+    list_as_played(edit shelf, named("Floor {i}"))
     shelf.records[named("Floor {i}")] = record
   }
 
@@ -20,10 +21,10 @@ test "a shelf reads back just as it was saved, in the same order" (records: List
 
 test "kitchens are listed once each, newest first, however they're visited or removed" {
   var shelf = Shelf {}
-  for name in ["a", "b", "c", "d", "a"] { shelf.note_visit(named(name)) }
+  for name in ["a", "b", "c", "d", "a"] { list_as_played(edit shelf, named(name)) }
   shelf.remove(named("b"))
   expect shelf.newest_first().map(it => it.name) == ["d", "c", "a"]
-  expect shelf.last_played() == named("a")
+  expect shelf.recent.last() == named("a")
 }
 
 test "a renamed kitchen keeps its game and its place, and is the last played just if it was" {
@@ -36,9 +37,9 @@ test "a renamed kitchen keeps its game and its place, and is the last played jus
 
   var shelf = shelf_of(records)
   shelf.rename(named("Floor 1"), "Middle")
-  expect shelf.last_played() == named("Floor 2")
+  expect shelf.recent.last() == named("Floor 2")
   shelf.rename(named("Floor 2"), "Newest")
-  expect shelf.last_played() == named("Newest")
+  expect shelf.recent.last() == named("Newest")
   expect shelf.newest_first() == [named("Newest"), named("Middle"), named("Floor 0")]
   expect shelf.records.values() == records
 }
@@ -63,7 +64,7 @@ test "damage anywhere in one kitchen's line costs no other kitchen anything" {
       expect found.records.get(named(name)) == saved.records.get(named(name))
     }
 
-    expect found.records.size <= 3 and found.last_played() == named("Floor 2")
+    expect found.records.size <= 3 and found.recent.last() == named("Floor 2")
   }
 }
 
@@ -77,14 +78,14 @@ test "a shelf that's saved today stays readable" {
   game = `{"words":["book"],"had_hint":true,"stars":2,"fewest_words":5}`
   found = from_saved("{bare_floor_code} {game}\n\nlast {bare_floor_code}\n")
   expect found is some(it)
-    and it.last_played() == named("Bare Floor")
+    and it.recent.last() == named("Bare Floor")
     and it.record_of(named("Bare Floor"))
       == Record { words: ["book"], had_hint: true, stars: 2, fewest_words: 5 }
 }
 
 test "the order of play is saved as one line for each kitchen, and outlasts a rename" {
   var shelf = Shelf {}
-  for name in ["a", "b", "c", "a"] { shelf.note_visit(named(name)) }
+  for name in ["a", "b", "c", "a"] { list_as_played(edit shelf, named(name)) }
   shelf.rename(named("c"), "d")
   lines = to_saved(shelf).lines().filter(it => it.starts_with("last "))
   expect lines.join(",") == ["b", "d", "a"].map(it => "last {link.code_of(named(it))}").join(",")

@@ -16,7 +16,7 @@ pub type Stage = scouting | impassable | ready(Attempt)
 pub type Replayed = player | scouts
 
 live named: Place? = address.named()
-pub live place: Place = @named else :kitchen(saved.last_played())
+pub live place: Place = @named else :kitchen(saved.kitchen_last_played())
 pub var stage = Stage.scouting
 pub live current: Attempt? = if @stage is :ready(game) { game } else { none }
 
@@ -33,7 +33,7 @@ task name_kitchen {
   run while @named is none
 
   // A home-made kitchen's address is just its link.
-  id = saved.last_played()
+  id = saved.kitchen_last_played()
   router.replace(
     if id is :numbered(_) { router.with_current_query(address.of(id)) } else { address.of(id) }
   )
@@ -61,7 +61,7 @@ task open_kitchen {
 
   record = saved.record_of(wanted)
   show(Attempt.resume(found, record.words, record.had_hint))
-  saved.note_visit(wanted)
+  saved.note_opened(wanted)
 
   // If the list couldn't be saved, the draft is still the only lasting copy.
   if wanted is :home_made(blueprint) and saved.is_shelf_saved { builder.note_played(blueprint) }
@@ -69,13 +69,15 @@ task open_kitchen {
 
 // Choosing the kitchen that's already shown leaves the address alone, but counts as opening it.
 pub fn note_chosen(id: Id) {
-  if @current?.puzzle.id == some(id) { saved.note_visit(id) }
+  if @current?.puzzle.id == some(id) { saved.note_opened(id) }
 }
 
 // The address can't go on naming a kitchen that's been removed, or a reload would bring it back.
 pub fn remove(blueprint: Blueprint) {
   saved.forget(blueprint)
-  if @place == :kitchen(:home_made(blueprint)) { router.replace(address.of(saved.last_played())) }
+  if @place == :kitchen(:home_made(blueprint)) {
+    router.replace(address.of(saved.kitchen_last_played()))
+  }
 }
 
 pub fn rename(blueprint: Blueprint, name: Name) {

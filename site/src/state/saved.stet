@@ -3,6 +3,7 @@
 import storage
 import ../building/limits { Blueprint, Name }
 import ../kitchens/attempt { Attempt }
+import ../kitchens/last_played
 import ../kitchens/progress { Progress, Record, from_saved }
 import ../kitchens/puzzle { Id }
 import ../kitchens/saving
@@ -32,25 +33,16 @@ fn find_record(id: Id) -> Record? {
   }
 }
 
-pub fn last_played() -> Id {
-  if @shelf_slot.value.last_played() is some(blueprint) { return :home_made(blueprint) }
-  :numbered(@progress_slot.value.last_played)
-}
+pub fn kitchen_last_played() -> Id { last_played.kitchen(@progress_slot.value, @shelf_slot.value) }
 
-pub fn note_visit(id: Id) {
+pub fn note_opened(id: Id) {
   match id {
     :numbered(number) => {
-      @progress_slot.change(it => it.last_played = number)
-      put_numbered_first()
+      @progress_slot.change(it => last_played.note_numbered(edit it, number))
+      pass_over_home_made()
     }
-    :home_made(blueprint) => @shelf_slot.change(it => it.note_visit(blueprint))
+    :home_made(blueprint) => @shelf_slot.change(it => saving.list_as_played(edit it, blueprint))
   }
-}
-
-// The numbered kitchen last played counts only while the shelf has no later one.
-fn put_numbered_first() {
-  @shelf_slot.read_again()
-  if not @shelf_slot.value.recent.is_empty() { @shelf_slot.change(it => it.recent.clear()) }
 }
 
 pub fn forget(blueprint: Blueprint) {
@@ -68,14 +60,23 @@ pub fn newer_than(seen: Attempt) -> Attempt? {
   saving.newer_than(find_record(seen.puzzle.id), seen)
 }
 
+// Returns whether the move was saved.
 pub fn keep(seen: Attempt, now: Attempt) -> Bool {
   match seen.puzzle.id {
     :numbered(number) => {
       is_kept = @progress_slot.change(it => saving.keep_numbered(edit it, number, seen, now))
-      if is_kept { put_numbered_first() }
+      if is_kept { pass_over_home_made() }
       is_kept
     }
     :home_made(blueprint) =>
       @shelf_slot.change(it => saving.keep_home_made(edit it, blueprint, seen, now))
+  }
+}
+
+// A long shelf is slow to save, so this saves it only if it has to change.
+fn pass_over_home_made() {
+  @shelf_slot.read_again()
+  if last_played.is_home_made(@shelf_slot.value) {
+    @shelf_slot.change(it => last_played.pass_over_home_made(edit it))
   }
 }

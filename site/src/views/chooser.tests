@@ -1,6 +1,7 @@
 import test_tabs { css, open_blank_tab, role, wait }
 import ../building/design { Design, Spot }
 import ../building/samples { bare_floor, bare_floor_named }
+import ../kitchens/saving { list_as_played }
 import ../kitchens/shelf { Shelf }
 import ../lister { home_made, open_rename, remove_at, rename_at }
 import ../player { get_home, link_to, open_kitchen, play, played, visit, wait_for_scouts, way_home }
@@ -66,7 +67,9 @@ test "home-made kitchens are listed newest first, and Remove asks and then forge
 
 test "many home-made kitchens are shown eight at a time" {
   var many = Shelf {}
-  for i in 1..=9 { many.note_visit(Blueprint(bare_floor_named("{i}"))) }
+  for i in 1..=9 {
+    list_as_played(edit many, Blueprint(bare_floor_named("{i}")))
+  }
 
   tab = open_blank_tab()
   tab.store(:local, "home_made", shelf.to_saved(many))

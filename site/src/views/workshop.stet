@@ -35,7 +35,7 @@ pub view Workshop(design: Design) {
         <a
           class="button icon ghost"
           aria-label="Close the builder"
-          href={address.of(saved.last_played())}
+          href={address.of(saved.kitchen_last_played())}
         >
           <Icon name={icons.x}/>
         </a>
