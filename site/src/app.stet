@@ -1,5 +1,6 @@
 import icons { Icon }
 import widgets/dialog
+import ./state/arrival
 import ./state/builder
 import ./state/typing
 import ./state/game
@@ -69,7 +70,7 @@ view Page() {
 // A letter goes to the word's field, even if a click has taken the focus somewhere else.
 fn type_anywhere(key: KeyEvent) {
   if key.in_text_field or key.ctrl or key.meta or key.alt { return }
-  if game.current is none or game.has_arrived { return }
+  if game.current is none or arrival.has_arrived { return }
   if key.key.size != 1 or key.key[0] is not 'a'..='z' | 'A'..='Z' { return }
   key.prevent_default()
   typing.add(key.key)

@@ -5,15 +5,13 @@ import ../building/limits { Blueprint, Name, renamed }
 import ../kitchens/attempt { Attempt }
 import ../kitchens/puzzle { Id, scout }
 import ./address { Place }
+import ./arrival
 import ./builder
 import ./typing
 import ./playback
 import ./saved
 
-const cheering_time = 1.8s
-
 pub type Stage = scouting | impassable | ready(Attempt)
-pub type Replayed = player | scouts
 
 live named: Place? = address.named()
 pub live place: Place = @named else :kitchen(saved.kitchen_last_played())
@@ -22,11 +20,6 @@ pub live current: Attempt? = if @stage is :ready(game) { game } else { none }
 
 // How many times a kitchen has been opened. Unlike the puzzle's id, a rename doesn't change it.
 pub var visit = 0
-
-// The cracker has been seen to reach the nest, and so the page offers the replay.
-pub var has_arrived = false
-pub var replayed = Replayed.player
-pub live is_cheering = @has_arrived and celebrate.running
 
 // Any tab can change the kitchen last played, so only the address can keep this tab in its own.
 task name_kitchen {
@@ -48,7 +41,7 @@ task open_kitchen {
   @visit += 1
   @stage = :scouting
   playback.clear()
-  leave_replay()
+  arrival.clear()
   typing.set("")
   :kitchen(wanted) = @place else return
 
@@ -98,10 +91,10 @@ pub fn catch_up() {
 }
 
 fn show(resuming: Attempt) {
-  leave_replay()
+  arrival.clear()
   playback.cut_to_end(resuming.delivery)
   @stage = :ready(resuming)
-  if resuming.delivery.is_home() { arrive() }
+  if resuming.delivery.is_home() { arrival.show_result() }
 }
 
 pub fn play(word: Str) -> Bool { change(it => it.play(word)) }
@@ -119,9 +112,9 @@ fn change<E>(move: fn(edit Attempt) fails E) -> Bool fails E {
   if not make_move(move) { return false }
 
   delivery = @current?.delivery else panic("a move was just made")
-  if @has_arrived { playback.cut_to_end(delivery) } else { playback.follow(delivery) }
-  leave_replay()
-  if delivery.is_home() { celebrate() }
+  if arrival.has_arrived { playback.cut_to_end(delivery) } else { playback.follow(delivery) }
+  arrival.clear()
+  if delivery.is_home() { arrival.celebrate() }
   true
 }
 
@@ -134,48 +127,4 @@ fn make_move<E>(move: fn(edit Attempt) fails E) -> Bool fails E {
   is_kept = saved.keep(seen, now)
   if is_kept { @stage = :ready(now) } else { catch_up() }
   is_kept
-}
-
-// Waits for the picture to catch up, lets the ants cheer, and then replays the whole delivery.
-action celebrate() {
-  restart if running
-
-  await until playback.is_at_end
-  arrive()
-  await sleep(cheering_time)
-  roll_film()
-}
-
-// The field goes, so its letters have to go too, or their outline would stay over the replay.
-fn arrive() {
-  @has_arrived = true
-  typing.set("")
-}
-
-// Each of the replay's controls ends the cheering, so that it doesn't take the replay over later.
-pub fn replay(whose: Replayed) {
-  celebrate.stop()
-  @replayed = whose
-  roll_film()
-}
-
-pub fn toggle_pause() {
-  celebrate.stop()
-  playback.toggle_pause()
-}
-
-pub fn seek(frame: Int) {
-  celebrate.stop()
-  playback.seek(frame)
-}
-
-fn roll_film() {
-  game = @current else return
-  playback.replay(if @replayed == :player { game.delivery } else { game.puzzle.route })
-}
-
-fn leave_replay() {
-  celebrate.stop()
-  @has_arrived = false
-  @replayed = :player
 }

@@ -2,7 +2,7 @@
 import browser
 import storage
 import ../rules/film { Pull }
-import ./game
+import ./arrival
 import ./playback
 
 // A pentatonic scale, in hertz, in which any order of notes sounds well.
@@ -28,7 +28,7 @@ task sound_tugs {
 }
 
 task sound_fanfare {
-  run while game.is_cheering
+  run while arrival.is_cheering
 
   for i, note in notes.sorted() { pluck(note * 2.0, F64(i) * 0.07) }
 }

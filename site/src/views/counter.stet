@@ -10,8 +10,8 @@ import ../rules/cracker { Disc }
 import ../rules/geometry { Pose, pixel }
 import ../rules/kitchen { Kitchen }
 import ../rules/tug { step_length, steps_in_tug }
+import ../state/arrival
 import ../state/typing
-import ../state/game
 import ../state/playback
 import ./tiles { Tiles }
 
@@ -53,7 +53,7 @@ pub view Counter(kitchen: Kitchen) {
             element.on_contextrestored(_ => @resets += 1)
           }
         ></canvas>
-        if game.is_cheering { <Cheer nest={kitchen.nest}/> }
+        if arrival.is_cheering { <Cheer nest={kitchen.nest}/> }
       </div>
     </Zoomable>
     <Caption/>

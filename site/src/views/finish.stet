@@ -2,7 +2,7 @@
 import icons { Icon }
 import ../kitchens/attempt { Attempt }
 import ../kitchens/puzzle { last_number }
-import ../state/game
+import ../state/arrival
 import ../state/playback
 import ./copy_link { CopyLink }
 import ./stars { Stars }
@@ -41,10 +41,10 @@ pub view Finish(current: Attempt) {
       <CopyLink blueprint={blueprint} is_primary key={blueprint}/>
     }
     <div class="segmented" role="group" aria-label="Whose delivery to replay">
-      <button aria-pressed={game.replayed == :player} on.click={game.replay(:player)}>
+      <button aria-pressed={arrival.replayed == :player} on.click={arrival.replay(:player)}>
         "Your delivery"
       </button>
-      <button aria-pressed={game.replayed == :scouts} on.click={game.replay(:scouts)}>
+      <button aria-pressed={arrival.replayed == :scouts} on.click={arrival.replay(:scouts)}>
         "The scouts'"
       </button>
     </div>
@@ -52,7 +52,7 @@ pub view Finish(current: Attempt) {
       <button
         class="icon"
         aria-label={if @is_rolling { "Pause" } else { "Play" }}
-        on.click={game.toggle_pause()}
+        on.click={arrival.toggle_pause()}
       >
         <Icon name={if @is_rolling { icons.pause } else { icons.play }}/>
       </button>
@@ -62,7 +62,7 @@ pub view Finish(current: Attempt) {
         min="0"
         max={playback.length}
         value={Int(playback.position)}
-        on.input={game.seek(value)}
+        on.input={arrival.seek(value)}
       />
     </div>
   </section>

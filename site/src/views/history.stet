@@ -1,5 +1,5 @@
 // The words of the delivery that's on the screen.
-import ../state/game
+import ../state/arrival
 import ../state/playback
 import ./tiles { Tiles }
 
@@ -9,7 +9,7 @@ pub view History() {
   reel = playback.reel else return
 
   <section class="words">
-    <h3>{heading(reel.hauls.size, game.replayed)}</h3>
+    <h3>{heading(reel.hauls.size, arrival.replayed)}</h3>
     <ol class="played" follow={reel.hauls.size}>
       for i, hauled in reel.hauls key i {
         pulling = if @pull is some(it) and it.word == i { some(it.index) } else { none }
@@ -19,7 +19,7 @@ pub view History() {
   </section>
 }
 
-fn heading(count: Size, whose: game.Replayed) -> Text {
+fn heading(count: Size, whose: arrival.Replayed) -> Text {
   if whose == :scouts { return "The scouts' {count.with_noun("word", "words")}" }
   if count == 0 { "No words yet" } else { count.with_noun("word", "words") }
 }

@@ -3,6 +3,7 @@ import icons { Icon }
 import widgets/dialog
 import ../kitchens/attempt { Attempt }
 import ../rules/delivery { Delivery }
+import ../state/arrival
 import ../state/typing
 import ../state/game
 import ../state/hints
@@ -28,7 +29,7 @@ pub view Table(current: Attempt) {
           "The scouts got home in {current.puzzle.par().with_noun("word", "words")}."
         </p>
       </hgroup>
-      if game.has_arrived {
+      if arrival.has_arrived {
         <Finish current={current}/>
       } else {
         <Entry delivery={current.delivery}/>
