@@ -1,7 +1,9 @@
 import icons { Icon }
 import widgets/dialog
+import ./state/address
 import ./state/arrival
 import ./state/builder
+import ./state/opening
 import ./state/typing
 import ./state/game
 import ./state/saved
@@ -52,11 +54,11 @@ view Page() {
         <span class="wide-only">"How to play"</span>
       </button>
     </header>
-    match game.place {
+    match address.place {
       :kitchen(id) => match game.stage {
         :scouting => <Scouting id={id}/>
         :impassable => <Impassable on.choose={@overlay = :kitchens}/>
-        :ready(current) => <Table current={current} key={game.visit}/>
+        :ready(current) => <Table current={current} key={opening.count}/>
       }
       :builder => if builder.design is some(design) { <Workshop design={design}/> }
       :bad_link(problem) => <BadLink problem={problem} on.choose={@overlay = :kitchens}/>

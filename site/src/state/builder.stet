@@ -9,7 +9,7 @@ import ../building/limits { Fault }
 import ../building/measures { Measure }
 import ../building/moves { Handle }
 import ../building/wording
-import ../kitchens/puzzle { Puzzle }
+import ../kitchens/puzzle { Id, Puzzle }
 import ../rules/ant { Letter }
 import ../rules/kitchen { Look }
 import ./address
@@ -71,6 +71,12 @@ pub fn open_copy(puzzle: Puzzle) {
 }
 
 pub fn open() { router.push(address.of_builder) }
+
+// Opening the draft's kitchen counts as playing it. But if the Home-made list couldn't be saved,
+// the draft is still the only lasting copy.
+pub fn note_opened(id: Id) {
+  if id is :home_made(blueprint) and saved.is_shelf_saved { note_played(blueprint) }
+}
 
 pub fn note_played(played: Design) {
   @slot.read_again()

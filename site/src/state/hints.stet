@@ -2,6 +2,7 @@
 import worker
 import ../rules/delivery { Delivery }
 import ../scouts/search
+import ./opening
 import ./typing
 import ./game
 
@@ -25,13 +26,13 @@ pub action ask() {
   var word = next_word(Advice { route: current.puzzle.route, from: 0 }, asked)
   if @advice is some(earlier) { word = next_word(earlier, asked) else word }
   if word is none {
-    (typed, visit) = (typing.typed, game.visit)
+    (typed, openings) = (typing.typed, opening.count)
     way = await worker.run(() => search.advise(asked)) else search.advise(asked)
     @advice = way.map(route => Advice { route, from: asked.hauls.size })
 
     // The player may have gone on while the scouts were looking, even to a kitchen that differs
     // only in its name.
-    if game.visit != visit { return }
+    if opening.count != openings { return }
     if game.current?.delivery != some(asked) or typing.typed != typed { return }
     if @advice is some(fresh) { word = next_word(fresh, asked) }
   }

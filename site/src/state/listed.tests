@@ -1,4 +1,4 @@
-// What renaming or removing a kitchen does. views/rename_form.tests has the field itself.
+// Rename's field and Remove's question are tested with their views.
 import test_tabs { BrowserTab, css, role, wait }
 import ../building/link
 import ../building/samples { bare_floor, bare_floor_named }

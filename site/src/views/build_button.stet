@@ -1,6 +1,7 @@
 // Opens a copy of the kitchen that's shown, but asks first if that would lose a draft.
 import icons { Icon }
 import widgets/dialog
+import ../state/address
 import ../state/builder
 import ../state/game
 
@@ -9,7 +10,7 @@ pub view BuildButton() {
 
   // The question is about the kitchen that was shown, so Back calls it off.
   task call_off {
-    restart on game.place
+    restart on address.place
 
     @is_asking = false
   }

@@ -11,13 +11,19 @@ import ../picture/scenery
 import ../rules/cracker { Disc }
 import ../rules/kitchen { Thing }
 import ../state/address
-import ../state/game
+import ../state/listed
+import ../state/opening
 import ../state/saved
 import ./rename_form { RenameForm }
 import ./stars { Stars }
 
 pub view Chooser(on.close) {
-  var round: Int = if game.place is :kitchen(:numbered(it)) { (it - 1) / plans.all.size } else { 0 }
+  var round: Int = if address.place is :kitchen(:numbered(it)) {
+    (it - 1) / plans.all.size
+  } else {
+    0
+  }
+
   live first = @round * plans.all.size + 1
   live last = @first + plans.all.size - 1
 
@@ -163,7 +169,7 @@ fn remove(blueprint: Blueprint) {
     is_destructive: true,
   )
 
-  if is_sure { game.remove(blueprint) }
+  if is_sure { listed.remove(blueprint) }
 }
 
 view Choice(id: Id, title: Str, things: List<Thing>, nest: Disc, on.choose) {
@@ -171,9 +177,9 @@ view Choice(id: Id, title: Str, things: List<Thing>, nest: Disc, on.choose) {
 
   <a
     href={address.of(id)}
-    aria-current={game.place == :kitchen(id)}
+    aria-current={address.place == :kitchen(id)}
     on.click={
-      game.note_chosen(id)
+      opening.note_chosen(id)
       on.choose()
     }
   >

@@ -2,8 +2,8 @@
 import icons { Icon }
 import ../rules/delivery { Delivery }
 import ../rules/haul { Haul }
+import ../state/address
 import ../state/typing
-import ../state/game
 import ../words/words
 import ./tiles { Tiles }
 
@@ -28,7 +28,7 @@ pub view Entry(delivery: Delivery) {
     <div class="forecast">
       if not preview.letters.is_empty() { <Tiles kitchen={delivery.kitchen} hauled={preview}/> }
       <p id="verdict" role="status">
-        if game.place == :kitchen(:numbered(1))
+        if address.place == :kitchen(:numbered(1))
             and delivery.hauls.is_empty()
             and preview.letters.is_empty() {
           "Try "

@@ -2,7 +2,7 @@
 import browser
 import ../building/limits { Blueprint, Name }
 import ../building/wording
-import ../state/game
+import ../state/listed
 
 const taken =
   "You already have this very kitchen under that name. Choose another, or remove that one first."
@@ -28,7 +28,7 @@ pub view RenameForm(blueprint: Blueprint, on.close: Blueprint) {
   fn save() {
     name =
       Name.of(@typed) else return refuse(wording.reason(limits.name_faults(@typed)[0], blueprint))
-    game.rename(blueprint, name) catch problem {
+    listed.rename(blueprint, name) catch problem {
       match problem {
         :taken => refuse(taken)
         :gone => on.close(blueprint)
