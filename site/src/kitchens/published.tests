@@ -45,12 +45,13 @@ pub fn published(number: Number) -> Published {
 
 fn fingerprint(text: Str) -> Text { codec.hex(sha256(text)[..6]) }
 
-test "each number still deals the same crew, and the scouts still need as many words" {
+test "each number still deals the same crew, and the scouts still play the same words" {
   set_time_limit(300s)
   number = each(1..=last_number)
   found = scout(:numbered(number)) else panic("the scouts gave up")
   expect found.id == :numbered(number) and found.kitchen() == published(number).kitchen
   expect found.par() == published(number).way_home.size
+  expect found.route.words() == published(number).way_home
 }
 
 test "a game that was saved in any kitchen still ends in just the same place" {

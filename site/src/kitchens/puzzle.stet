@@ -53,7 +53,11 @@ pub fn scout(id: Id) -> Puzzle? {
   match id {
     :numbered(number) => scout_numbered(number)
     :home_made(blueprint) => {
-      Puzzle { id, name: blueprint.name, route: try search.finish(Delivery(kitchen_of(blueprint))) }
+      Puzzle {
+        id,
+        name: blueprint.name,
+        route: try search.for_home_made(Delivery(kitchen_of(blueprint))),
+      }
     }
   }
 }
@@ -68,7 +72,7 @@ fn scout_numbered(number: Number) -> Puzzle? {
   for attempt in 0..most_crews {
     ants = crew.deal(edit rng, number > 2)
     kitchen = Kitchen { things: plan.things, start: plan.start, nest: plan.nest, crew: ants }
-    route = search.finish_by_scent(Delivery(kitchen), brisk_words + attempt) else continue
+    route = search.for_numbered(Delivery(kitchen), brisk_words + attempt) else continue
     return Puzzle { id: :numbered(number), name: plan.name, route }
   }
 

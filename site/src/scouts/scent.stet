@@ -1,5 +1,7 @@
 // The scouts' sense of how far the cracker is from home. It's the length of a route through a
 // coarse grid of poses, so it knows that the cracker has to be turned to fit a gap.
+//
+// Its distances must never change, since the answers of trails.stet depend on them.
 import ../kitchens/plans
 import ../rules/geometry { Pose, full_turn, pixel }
 import ../rules/kitchen { Kitchen }

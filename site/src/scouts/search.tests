@@ -3,26 +3,27 @@ import ../building/design { Design, Quarters, Spot }
 import ../building/limits { Blueprint, kitchen_of }
 import ../building/samples as designs { gapped_floor, piece }
 import ../rules/cracker { Disc }
+import ../rules/kitchen { Kitchen }
 import ../rules/samples { hallway }
 
 test "the scouts find a way home, and keep the words that were already played" {
-  found = finish(Delivery.of(hallway(), ["so", "bob"])) else panic("there is a way")
+  found = for_home_made(Delivery.of(hallway(), ["so", "bob"])) else panic("there is a way")
   expect found.is_home() and found.words()[..2] == ["so", "bob"]
 }
 
 test "they give up on a nest that's behind a wall" {
   walled_off = Kitchen { ..hallway(), nest: Disc { x: 500, y: 100, radius: 40 } }
-  expect finish(Delivery(walled_off)) is none
+  expect for_home_made(Delivery(walled_off)) is none
 }
 
 test "they give up when no ant pulls the right way" {
-  expect finish(Delivery(Kitchen { ..hallway(), crew: [samples.back] })) is none
+  expect for_home_made(Delivery(Kitchen { ..hallway(), crew: [samples.back] })) is none
 }
 
 test "they find a nest in a corner, though the cracker can't reach the middle of it" {
   (x, y) = each((56, 56), (844, 56), (56, 544), (844, 544), (70, 70))
   cornered = Blueprint(Design { ..designs.bare_floor(), nest: Spot { x, y } })
-  expect finish(Delivery(kitchen_of(cornered))) is not none
+  expect for_home_made(Delivery(kitchen_of(cornered))) is not none
 }
 
 test "they get through a narrow gap that lies straight ahead, across or down" {
@@ -42,7 +43,7 @@ test "they get through a narrow gap that lies straight ahead, across or down" {
 
   kitchen = kitchen_of(Blueprint(each(gapped_floor(262, 338), across, down)))
   expect Delivery.of(kitchen, ["book", "look", "hook", "zoo"]).is_home()
-  expect finish(Delivery(kitchen)) is not none
+  expect for_home_made(Delivery(kitchen)) is not none
 }
 
 fn between(edit rng: Rng, low: Int, high: Int) -> Int { low + rng.below(high - low + 1) }
@@ -95,12 +96,12 @@ test "they finish any straight run, from any point of it" (
   run = Delivery.of(kitchen, List.filled(20, if is_backward { "it" } else { "so" }))
   expect run.is_home()
   partway = Delivery.of(kitchen, run.words()[..rng.below(run.hauls.size)])
-  expect finish(Delivery(kitchen)) is not none and finish(partway) is not none
+  expect for_home_made(Delivery(kitchen)) is not none and for_home_made(partway) is not none
 
   // After a reload they've forgotten their last advice, and still mustn't lead in a circle.
   var hinted = copy partway
   while not hinted.is_home() {
-    advice = advise(hinted) else panic("the scouts gave up")
+    advice = for_hint(hinted) else panic("the scouts gave up")
     hinted.play(advice.words()[hinted.hauls.size])
     expect hinted.hauls.size <= partway.hauls.size + 30
   }

@@ -27,7 +27,7 @@ pub action ask() {
   if @advice is some(earlier) { word = next_word(earlier, asked) else word }
   if word is none {
     (typed, openings) = (typing.typed, opening.count)
-    way = await worker.run(() => search.advise(asked)) else search.advise(asked)
+    way = await worker.run(() => search.for_hint(asked)) else search.for_hint(asked)
     @advice = way.map(route => Advice { route, from: asked.hauls.size })
 
     // The player may have gone on while the scouts were looking, even to a kitchen that differs

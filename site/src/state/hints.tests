@@ -99,7 +99,7 @@ test "a hint is what the scouts would play from here, whatever has been taken ba
 
     take_hint(tab)
     count = delivery.hauls.size
-    way = if count == 0 { known.way_home } else { search.finish(delivery)?.words() else [] }
+    way = if count == 0 { known.way_home } else { search.for_home_made(delivery)?.words() else [] }
     expect tab.value("Your word") == way[count]
   }
 }
