@@ -24,6 +24,17 @@ pub fn point_on(pose: Pose, ahead: Int, right: Int) -> Point {
   }
 }
 
+// Calls `paint` whenever the canvas is blank: now, and each time that the browser has wiped it, as
+// it does if the graphics card is reset.
+pub fn keep_painted(
+  canvas: HTMLCanvasElement,
+  paint: later nonblocking fn(CanvasRenderingContext2D),
+) {
+  pen = canvas.get_context("2d") else return
+  paint(pen)
+  canvas.on_contextrestored(_ => paint(pen))
+}
+
 // Clears the canvas, and fits the kitchen to it.
 pub fn wipe(pen: CanvasRenderingContext2D) {
   pen.set_transform(scale_of(pen), 0, 0, scale_of(pen), 0, 0)

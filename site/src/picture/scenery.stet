@@ -10,21 +10,8 @@ import ./discs
 
 const tile_size = 75
 
-// A browser wipes its canvases if the graphics card is reset, so this paints it again then.
-pub fn keep_painted(canvas: HTMLCanvasElement, take things: List<Thing>, nest: Disc) {
-  pen = canvas.get_context("2d") else return
-  paint(pen, things, nest)
-  canvas.on_contextrestored(_ => paint(pen, things, nest))
-}
-
 // One thing by itself, with this square of the kitchen filling the canvas.
-pub fn keep_sample_painted(canvas: HTMLCanvasElement, thing: Thing, side: Int) {
-  pen = canvas.get_context("2d") else return
-  paint_sample(pen, thing, side)
-  canvas.on_contextrestored(_ => paint_sample(pen, thing, side))
-}
-
-fn paint_sample(pen: CanvasRenderingContext2D, thing: Thing, side: Int) {
+pub fn paint_sample(pen: CanvasRenderingContext2D, thing: Thing, side: Int) {
   scale = F64(pen.canvas.width) / F64(side)
   pen.set_transform(scale, 0, 0, scale, 0, 0)
   paint_thing(pen, thing)

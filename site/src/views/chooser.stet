@@ -7,6 +7,7 @@ import ../building/limits { Blueprint }
 import ../building/link
 import ../kitchens/plans
 import ../kitchens/puzzle { Id, Number, last_number, plan_for }
+import ../picture/brush { keep_painted }
 import ../picture/scenery
 import ../rules/cracker { Disc }
 import ../rules/kitchen { Thing }
@@ -187,7 +188,7 @@ view Choice(id: Id, title: Str, things: List<Thing>, nest: Disc, on.choose) {
       width="450"
       height="300"
       aria-hidden="true"
-      on.mount={scenery.keep_painted(element, things, nest)}
+      on.mount={keep_painted(element, it => scenery.paint(it, things, nest))}
     ></canvas>
     <strong class="name" dir="auto">{title}</strong>
     <span class="result">

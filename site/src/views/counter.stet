@@ -4,7 +4,7 @@ import browser
 import extra/zoomable { Zoomable }
 import ../kitchens/plans
 import ../picture/action
-import ../picture/brush { canvas_height, canvas_width }
+import ../picture/brush { canvas_height, canvas_width, keep_painted }
 import ../picture/scenery
 import ../rules/cracker { Disc }
 import ../rules/geometry { Pose, pixel }
@@ -20,11 +20,8 @@ const tug_length = steps_in_tug * step_length / pixel
 pub view Counter(kitchen: Kitchen) {
   var pen: CanvasRenderingContext2D? = none
 
-  // How often the browser has wiped the canvas.
-  var resets = 0
-
   task paint_action {
-    restart on @pen, @resets, playback.frame, playback.reel, typing.preview
+    restart on @pen, playback.frame, playback.reel, typing.preview
 
     if (@pen, playback.reel, playback.frame, typing.preview)
         is (some(ready), some(reel), some(frame), some(preview)) {
@@ -40,7 +37,7 @@ pub view Counter(kitchen: Kitchen) {
           width={canvas_width}
           height={canvas_height}
           aria-hidden="true"
-          on.mount={scenery.keep_painted(element, kitchen.things, kitchen.nest)}
+          on.mount={keep_painted(element, it => scenery.paint(it, kitchen.things, kitchen.nest))}
         ></canvas>
         <canvas
           id="action"
@@ -48,10 +45,10 @@ pub view Counter(kitchen: Kitchen) {
           height={canvas_height}
           role="img"
           aria-label={whereabouts(kitchen, playback.reel?.pose() else kitchen.start)}
-          on.mount={
-            @pen = element.get_context("2d")
-            element.on_contextrestored(_ => @resets += 1)
-          }
+          on.mount={keep_painted(element, it => {
+            @pen = it
+            paint_action.restart()
+          })}
         ></canvas>
         if arrival.is_cheering { <Cheer nest={kitchen.nest}/> }
       </div>

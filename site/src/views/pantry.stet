@@ -2,6 +2,7 @@
 import browser
 import ../building/adding
 import ../building/wording
+import ../picture/brush { keep_painted }
 import ../picture/scenery
 import ../rules/kitchen { Look }
 import ../state/builder
@@ -25,5 +26,6 @@ pub view Pantry() {
 
 fn paint(canvas: HTMLCanvasElement, look: Look) {
   half = adding.new_piece(look, 0, 0).right
-  scenery.keep_sample_painted(canvas, adding.new_piece(look, half, half).thing(), 2 * half)
+  sample = adding.new_piece(look, half, half).thing()
+  keep_painted(canvas, it => scenery.paint_sample(it, sample, 2 * half))
 }

@@ -5,7 +5,7 @@ import ../building/moves { Handle }
 import ../building/wording
 import ../kitchens/plans
 import ../picture/action
-import ../picture/brush { canvas_height, canvas_width }
+import ../picture/brush { canvas_height, canvas_width, keep_painted }
 import ../picture/scenery
 import ../state/builder
 
@@ -22,17 +22,14 @@ pub view Worktop(design: Design) {
   var back: CanvasRenderingContext2D? = none
   var front: CanvasRenderingContext2D? = none
 
-  // How often the browser has wiped a canvas.
-  var resets = 0
-
   task paint_scenery {
-    restart on @back, @resets, design.pieces, design.nest
+    restart on @back, design.pieces, design.nest
 
     if @back is some(pen) { scenery.paint(pen, design.things(), design.hole()) }
   }
 
   task paint_cracker {
-    restart on @front, @resets, design.pose(), design.crew
+    restart on @front, design.pose(), design.crew
 
     if @front is some(pen) { action.paint_at_rest(pen, design.pose(), design.crew) }
   }
@@ -83,19 +80,19 @@ pub view Worktop(design: Design) {
       id="draft-scenery"
       width={canvas_width}
       height={canvas_height}
-      on.mount={
-        @back = element.get_context("2d")
-        element.on_contextrestored(_ => @resets += 1)
-      }
+      on.mount={keep_painted(element, it => {
+        @back = it
+        paint_scenery.restart()
+      })}
     ></canvas>
     <canvas
       id="draft-cracker"
       width={canvas_width}
       height={canvas_height}
-      on.mount={
-        @front = element.get_context("2d")
-        element.on_contextrestored(_ => @resets += 1)
-      }
+      on.mount={keep_painted(element, it => {
+        @front = it
+        paint_cracker.restart()
+      })}
     ></canvas>
     for item in design.items() if builder.faults.any(it => it.items().has(item)) key item {
       <Outline class="mark" design={design} item={item}/>
