@@ -9,6 +9,7 @@ import ./shelf { Shelf }
 
 // The game that's saved for this kitchen, if another tab has made it a different game from `seen`.
 pub fn newer_than(found: Record?, seen: Attempt) -> Attempt? {
+  claim (result is none) == is_up_to_date(found, seen)
   claim if result is some(newer) { holds(found else Record {}, newer) }
 
   // None of the 64 can be removed. If one has no record, it's new or the storage has been emptied,
@@ -24,7 +25,7 @@ pub fn newer_than(found: Record?, seen: Attempt) -> Attempt? {
 
 // A kitchen's record after a move from `seen` to `now`, or none if the move mustn't be saved.
 fn after_move(found: Record?, seen: Attempt, now: Attempt) -> Record? {
-  claim (result is none) == (newer_than(found, seen) is not none)
+  claim (result is not none) == is_up_to_date(found, seen)
   claim if result is some(after) { follows(after, found else Record {}, now) }
 
   if newer_than(found, seen) is not none { return none }
@@ -104,6 +105,11 @@ spec fn follows(record: Record, before: Record, now: Attempt) -> Bool {
     } else {
       record.stars == before.stars and record.fewest_words == before.fewest_words
     }
+}
+
+// Whether the player has seen all that's saved of this kitchen's game.
+spec fn is_up_to_date(found: Record?, seen: Attempt) -> Bool {
+  (found is none and seen.puzzle.id is :numbered(_)) or holds(found else Record {}, seen)
 }
 
 // Whether opening the record would give this very game.
