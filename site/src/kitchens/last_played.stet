@@ -8,11 +8,12 @@ import ./puzzle { Id, Number }
 import ./shelf { Shelf }
 
 pub fn kitchen(progress: Progress, shelf: Shelf) -> Id {
-  if shelf.recent.last() is some(blueprint) { return :home_made(blueprint) }
+  if home_made(shelf) is some(blueprint) { return :home_made(blueprint) }
   :numbered(progress.last_played)
 }
 
-pub fn is_home_made(shelf: Shelf) -> Bool { not shelf.recent.is_empty() }
+// This is none if the kitchen last played is a numbered one.
+pub fn home_made(shelf: Shelf) -> Blueprint? { shelf.recent.last() }
 
 pub fn note_home_made(edit shelf: Shelf, blueprint: Blueprint) {
   claim shelf.recent == (old shelf.recent).filter(it => it != blueprint) + [blueprint]

@@ -69,7 +69,7 @@ pub fn keep_home_made(
   claim result == holds(before, seen)
   claim if not result { identical(shelf, old shelf) }
   claim if result { follows(shelf.record_of(blueprint), before, now) }
-  claim if result { shelf.recent.last() == some(blueprint) }
+  claim if result { last_played.home_made(shelf) == some(blueprint) }
   claim every other: Blueprint {
     other == blueprint or shelf.records.get(other) == (old shelf).records.get(other)
   }
@@ -82,7 +82,7 @@ pub fn keep_home_made(
 
 // Opening a home-made kitchen lists it, if it's new, and counts as playing it.
 pub fn list_as_played(edit shelf: Shelf, blueprint: Blueprint) {
-  claim shelf.records.has(blueprint) and shelf.recent.last() == some(blueprint)
+  claim shelf.records.has(blueprint) and last_played.home_made(shelf) == some(blueprint)
   claim shelf.recent == (old shelf.recent).filter(it => it != blueprint) + [blueprint]
   claim every other: Blueprint { shelf.record_of(other) == (old shelf).record_of(other) }
   claim every other: Blueprint {

@@ -1,4 +1,5 @@
 import ../building/samples { bare_floor_code, bare_floor_named }
+import ./last_played
 import ./saving { list_as_played }
 
 fn named(name: Str) -> Blueprint { Blueprint(bare_floor_named(name)) }
@@ -24,7 +25,7 @@ test "kitchens are listed once each, newest first, however they're visited or re
   for name in ["a", "b", "c", "d", "a"] { list_as_played(edit shelf, named(name)) }
   shelf.remove(named("b"))
   expect shelf.newest_first().map(it => it.name) == ["d", "c", "a"]
-  expect shelf.recent.last() == named("a")
+  expect last_played.home_made(shelf) == named("a")
 }
 
 test "a renamed kitchen keeps its game and its place, and is the last played just if it was" {
@@ -37,9 +38,9 @@ test "a renamed kitchen keeps its game and its place, and is the last played jus
 
   var shelf = shelf_of(records)
   shelf.rename(named("Floor 1"), "Middle")
-  expect shelf.recent.last() == named("Floor 2")
+  expect last_played.home_made(shelf) == named("Floor 2")
   shelf.rename(named("Floor 2"), "Newest")
-  expect shelf.recent.last() == named("Newest")
+  expect last_played.home_made(shelf) == named("Newest")
   expect shelf.newest_first() == [named("Newest"), named("Middle"), named("Floor 0")]
   expect shelf.records.values() == records
 }
@@ -64,7 +65,7 @@ test "damage anywhere in one kitchen's line costs no other kitchen anything" {
       expect found.records.get(named(name)) == saved.records.get(named(name))
     }
 
-    expect found.records.size <= 3 and found.recent.last() == named("Floor 2")
+    expect found.records.size <= 3 and last_played.home_made(found) == named("Floor 2")
   }
 }
 
@@ -78,7 +79,7 @@ test "a shelf that's saved today stays readable" {
   game = `{"words":["book"],"had_hint":true,"stars":2,"fewest_words":5}`
   found = from_saved("{bare_floor_code} {game}\n\nlast {bare_floor_code}\n")
   expect found is some(it)
-    and it.recent.last() == named("Bare Floor")
+    and last_played.home_made(it) == named("Bare Floor")
     and it.record_of(named("Bare Floor"))
       == Record { words: ["book"], had_hint: true, stars: 2, fewest_words: 5 }
 }

@@ -76,7 +76,7 @@ pub fn keep(seen: Attempt, now: Attempt) -> Bool {
 // A long shelf is slow to save, so this saves it only if it has to change.
 fn pass_over_home_made() {
   @shelf_slot.read_again()
-  if last_played.is_home_made(@shelf_slot.value) {
+  if last_played.home_made(@shelf_slot.value) is not none {
     @shelf_slot.change(it => last_played.pass_over_home_made(edit it))
   }
 }
